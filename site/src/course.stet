@@ -1,0 +1,79 @@
+// What a playground asks of her, and how each beat brings her nearer to that or further from it.
+import ./rhythm { Lean, rhythm_of }
+import ./swing { Motion, Swing, Tenths, at_rest }
+
+// She has to swing forward as far as `branch`, and then get her height down to `step_off`.
+pub data Course { swing: Swing, branch: Tenths, step_off: Tenths }
+
+pub type Aim = climb | slow_down
+
+// Everything about her that the next letter's effect depends on.
+pub data Position { motion: Motion, aim: Aim }
+
+pub const start = Position { motion: at_rest, aim: :climb }
+
+pub type Mark = helps | hinders
+
+pub data Beat { lean: Lean, before: Position, after: Position, mark: Mark }
+
+// A letter that changes nothing has wasted its beat, so it hinders.
+fn mark_for(aim: Aim, before: Tenths, after: Tenths) -> Mark {
+  is_progress = match aim {
+    :climb => after > before
+    :slow_down => after < before
+  }
+
+  if is_progress { :helps } else { :hinders }
+}
+
+pub fn Course.beat(self, before: Position, lean: Lean) -> Beat {
+  claim result.lean == lean and result.before == before
+  claim result.after.motion == @swing.after_beat(before.motion, lean)
+
+  // The mark goes by what happened to the swing, and not by which kind of letter was due.
+  spec gain = result.after.motion.height() - before.motion.height()
+  claim (result.mark == :helps) == if before.aim == :climb { gain > 0 } else { gain < 0 }
+
+  // Only getting to the branch ends the climb, and nothing starts it again.
+  claim (result.after.aim == :slow_down)
+    == (before.aim == :slow_down or @swing.peak_during(before.motion, lean) >= @branch)
+
+  motion = @swing.after_beat(before.motion, lean)
+  touches = @swing.peak_during(before.motion, lean) >= @branch
+  after = Position { motion, aim: if touches { :slow_down } else { before.aim } }
+  Beat { lean, before, after, mark: mark_for(before.aim, before.motion.height(), motion.height()) }
+}
+
+// One beat for each lean, in order, and each begins where the last one ended.
+pub fn Course.follow(self, from: Position, leans: [Lean]) -> List<Beat> {
+  claim result.size == leans.size
+  claim every at in 0..leans.size {
+    result[at] == @beat(if at == 0 { from } else { result[at - 1].after }, leans[at])
+  }
+
+  var beats = List<Beat>()
+  for lean in leans { beats.push(@beat(end_of(beats, from), lean)) }
+  beats
+}
+
+pub fn Course.perform(self, from: Position, word: Str) -> List<Beat> {
+  claim result.size == word.size
+
+  @follow(from, rhythm_of(word))
+}
+
+// Where these beats leave her. If there are none, she's still at `from`.
+pub fn end_of(beats: [Beat], from: Position) -> Position { beats.last()?.after else from }
+
+pub fn Course.can_step_off(self, position: Position) -> Bool {
+  position.aim == :slow_down and position.motion.height() <= @step_off
+}
+
+pub fn Beat.touches_branch(self) -> Bool { @before.aim == :climb and @after.aim == :slow_down }
+
+// Words with the same vowel pattern have the same effect from the same position.
+pub proof fn only_the_pattern_matters(course: Course, from: Position, one: Str, other: Str) {
+  require one.size == other.size
+  require every at in 0..one.size { "AEIOU".bytes.has(one[at]) == "AEIOU".bytes.has(other[at]) }
+  claim course.perform(from, one) == course.perform(from, other)
+}
