@@ -1,0 +1,47 @@
+// The built-in list, and how the player searches it.
+import ./rhythm { Lean, lean_of }
+
+const source: Str = embed "words.txt"
+
+pub const all: List<Text> = source.words().list().map(word => Text(word))
+pub const longest = 12
+
+pub fn is_listed(word: Str) -> Bool { all.has(word) }
+
+// A search is the start of a word, in which these signs stand for any vowel and any consonant. She
+// faces right, so they point the way that she leans.
+pub table sign_of(lean: Lean) -> Str {
+  :back    => "<"
+  :forward => ">"
+}
+
+// Makes a search of whatever was typed. A comma and a full stop share their keys with the signs.
+pub fn tidy(typed: Str) -> Text {
+  var search = ""
+  for letter in typed.upper_ascii().replace(",", "<").replace(".", ">").chars {
+    if letter is 'A'..='Z' | '<' | '>' and search.size < longest { search.push_char(letter) }
+  }
+
+  search
+}
+
+pub fn rhythm_sought(search: Str) -> List<Lean> {
+  search.bytes.map(letter => if letter == '<' { Lean.back } else { lean_of(letter) })
+}
+
+fn stands_for(sought: u8, letter: u8) -> Bool {
+  match sought {
+    '<' => lean_of(letter) == :back
+    '>' => lean_of(letter) == :forward
+    else => letter == sought
+  }
+}
+
+fn fits(word: Str, search: Str) -> Bool {
+  word.size >= search.size and search.size.all_below(at => stands_for(search[at], word[at]))
+}
+
+// The shortest words come first, so a word that's typed in full is always at the top.
+pub fn matching(search: Str) -> List<Text> {
+  all.filter(word => fits(word, search)).sorted_by(word => word.size)
+}

@@ -1,0 +1,35 @@
+import ./rhythm { rhythm_of }
+
+test "the list is in order, has no word twice, and has only words that can be typed" {
+  for at in 1..all.size { expect all[at - 1] < all[at] }
+  for word in all {
+    expect word.bytes.all(letter => letter is 'A'..='Z')
+    expect tidy(word.lower_ascii()) == word
+  }
+}
+
+expect is_listed("BANANA") and not is_listed("BANAN") and not is_listed("")
+
+test "typing is tidied into capitals and signs" {
+  expect tidy(" moon-Beam 2!") == "MOONBEAM"
+  expect tidy("r,,.><") == "R<<>><"
+  expect tidy("é🙂") == ""
+  expect tidy("abcdefghijklmnop") == "ABCDEFGHIJKL"
+}
+
+test "a search finds the words that start with it, shortest first" {
+  expect matching("PUMP") == ["PUMP", "PUMPING", "PUMPKIN", "PUMPKINS"]
+  expect matching("ZZ").is_empty()
+}
+
+test "signs find words by their rhythm" {
+  expect matching("><<<<<") == ["QUEUEING"]
+  expect matching("M<<>><<>") == ["MEATLOAF", "MOONBEAM", "MOUNTAIN", "MOUNTAINS", "MOUNTAINEER"]
+}
+
+test "whatever is found begins with the rhythm that was sought" (leans: [Lean; 5]) {
+  search = leans.map(sign_of).join("")
+  expect rhythm_sought(search) == leans.list()
+  expect matching(search).sorted()
+    == all.filter(word => word.size >= 5 and rhythm_of(word)[..5] == leans[..])
+}
