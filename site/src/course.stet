@@ -14,7 +14,8 @@ pub const start = Position { motion: at_rest, aim: :climb }
 
 pub type Mark = helps | hinders
 
-pub data Beat { lean: Lean, before: Position, after: Position, mark: Mark }
+// `peak` is the farthest forward that she gets during the beat.
+pub data Beat { lean: Lean, before: Position, after: Position, peak: Tenths, mark: Mark }
 
 // A letter that changes nothing has wasted its beat, so it hinders.
 fn mark_for(aim: Aim, before: Tenths, after: Tenths) -> Mark {
@@ -35,13 +36,14 @@ pub fn Course.beat(self, before: Position, lean: Lean) -> Beat {
   claim (result.mark == :helps) == if before.aim == :climb { gain > 0 } else { gain < 0 }
 
   // Only getting to the branch ends the climb, and nothing starts it again.
-  claim (result.after.aim == :slow_down)
-    == (before.aim == :slow_down or @swing.peak_during(before.motion, lean) >= @branch)
+  claim result.peak == @swing.peak_during(before.motion, lean)
+  claim (result.after.aim == :slow_down) == (before.aim == :slow_down or result.peak >= @branch)
 
   motion = @swing.after_beat(before.motion, lean)
-  touches = @swing.peak_during(before.motion, lean) >= @branch
-  after = Position { motion, aim: if touches { :slow_down } else { before.aim } }
-  Beat { lean, before, after, mark: mark_for(before.aim, before.motion.height(), motion.height()) }
+  peak = @swing.peak_during(before.motion, lean)
+  after = Position { motion, aim: if peak >= @branch { :slow_down } else { before.aim } }
+  mark = mark_for(before.aim, before.motion.height(), motion.height())
+  Beat { lean, before, after, peak, mark }
 }
 
 // One beat for each lean, in order, and each begins where the last one ended.
@@ -58,6 +60,9 @@ pub fn Course.follow(self, from: Position, leans: [Lean]) -> List<Beat> {
 
 pub fn Course.perform(self, from: Position, word: Str) -> List<Beat> {
   claim result.size == word.size
+  claim if from.aim == :climb and end_of(result, from).aim == :slow_down {
+    any beat in result { beat.peak >= @branch }
+  }
 
   @follow(from, rhythm_of(word))
 }

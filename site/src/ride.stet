@@ -1,0 +1,104 @@
+// One go on a swing: the words that have been queued, and what each does to her.
+import ./course { Beat, Course, Position, end_of, start }
+import ./swing { Tenths }
+import ./words
+
+// Any higher than level with the top of the swing, and the ropes would go slack.
+pub const highest: Tenths = 900
+
+pub data Turn { word: Text, beats: List<Beat> }
+
+pub type Refusal = finished | unlisted | repeated | too_high
+
+pub type Ride { pub readonly course: Course, pub readonly turns: List<Turn> }
+  claim every turn in @turns { words.is_listed(turn.word) }
+  claim every later in 0..@turns.size {
+    every earlier in 0..later { @turns[earlier].word != @turns[later].word }
+  }
+  // Each word takes up from where the one before left her, and the first from rest.
+  claim every at in 0..@turns.size {
+    @turns[at].beats == @course.perform(position_after(@turns, at), @turns[at].word)
+  }
+  claim every turn in @turns {
+    every beat in turn.beats { beat.after.motion.height() <= highest }
+  }
+  // She's never slowing down unless she has got to the branch.
+  claim every count in 0..=@turns.size {
+    if position_after(@turns, count).aim == :slow_down {
+      any at in 0..count {
+        any beat in @turns[at].beats { beat.peak >= @course.branch }
+      }
+    }
+  }
+  // She steps off at the end of the first word that lets her.
+  claim every at in 0..@turns.size { not @course.can_step_off(position_after(@turns, at)) }
+
+pub fn Ride.new(take course: Course) -> Ride { Ride { course, turns: [] } }
+
+// Where she is after the first `count` words.
+fn position_after(turns: [Turn], count: Int) -> Position {
+  if count == 0 { start } else { end_of(turns[count - 1].beats, start) }
+}
+
+pub fn Ride.end(self) -> Position { position_after(@turns, @turns.size) }
+
+pub fn Ride.is_finished(self) -> Bool { @course.can_step_off(@end()) }
+
+pub fn Ride.words(self) -> List<Text> { @turns.map(turn => turn.word) }
+
+pub fn Ride.beats(self) -> List<Beat> { @turns.flat_map(turn => turn.beats) }
+
+pub fn Ride.has_used(self, word: Str) -> Bool { @turns.any(turn => turn.word == word) }
+
+// Why she wouldn't perform this word next, if she wouldn't.
+pub fn Ride.refusal(self, word: Str) -> Refusal? {
+  if @is_finished() { return :finished }
+  if not words.is_listed(word) { return :unlisted }
+  if @has_used(word) { return :repeated }
+  beats = @course.perform(@end(), word)
+  if beats.any(beat => beat.after.motion.height() > highest) { :too_high } else { none }
+}
+
+pub fn Ride.add(edit self, word: Str) {
+  spec was = old self
+  spec beats = was.course.perform(was.end(), word)
+  spec is_new = every turn in was.turns { turn.word != word }
+  spec is_safe = every beat in beats { beat.after.motion.height() <= highest }
+  claim succeeds == (words.all.has(word) and is_new and is_safe and not was.is_finished())
+  claim if fails { identical(self, was) }
+  claim if succeeds {
+    @turns.size == was.turns.size + 1 and @turns[was.turns.size].word == word
+  }
+
+  claim identical(@course, was.course) and @turns[..was.turns.size] == was.turns
+
+  if @refusal(word) is some(refusal) { fail refusal }
+  @turns.push(Turn { word, beats: @course.perform(@end(), word) })
+}
+
+// Takes back every word after the first `count`, which frees them to be used again.
+pub fn Ride.keep_first(edit self, count: Size) {
+  claim identical(@course, old @course)
+  claim @turns == (old @turns)[..min(count, old @turns.size)]
+
+  @turns.truncate(count)
+}
+
+// The ride that these words make, or none if she'd refuse one of them.
+pub fn ride_of(course: Course, queued: [Text]) -> Ride? {
+  var ride = Ride(course)
+  for word in queued {
+    ride.add(word) catch _ { return none }
+  }
+
+  ride
+}
+
+// Nobody finishes without having got to the branch, or while she's still swinging too high.
+pub proof fn finishing_is_earned(ride: Ride) {
+  require ride.is_finished()
+  claim ride.end().motion.height() <= ride.course.step_off
+  claim any turn in ride.turns {
+    any beat in turn.beats { beat.peak >= ride.course.branch }
+  }
+}

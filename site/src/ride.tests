@@ -1,0 +1,53 @@
+import ./swing { Swing }
+
+// Each beat on this swing adds or takes 6°.
+const short = Course { swing: Swing(2.0, 30), branch: 360, step_off: 60 }
+
+fn after(queued: [Text]) -> Ride { ride_of(short, queued) else panic("a word was refused") }
+
+test "BANANA and then ANIMAL finish the ride, and she takes no more" {
+  expect not after([]).is_finished() and not after(["BANANA"]).is_finished()
+  var ride = after(["BANANA", "ANIMAL"])
+  expect ride.is_finished() and ride.beats().size == 12
+  expect ride.add("CAT") fails Refusal.finished
+}
+
+test "she steps off only at the end of a word" {
+  // This passes through stillness at its sixth letter, and is back up to 18° by its last.
+  ride = after(["BANANA", "EVAPORATE"])
+  expect ride.beats()[11].after.motion.height() == 0
+  expect ride.end().motion.height() == 180 and not ride.is_finished()
+}
+
+test "a word has to be in the list, and can't be repeated" {
+  var ride = after(["BANANA", "MOON"])
+  expect ride.add("BANANAN") fails Refusal.unlisted
+  expect ride.add("") fails Refusal.unlisted
+  expect ride.add("BANANA") fails Refusal.repeated
+  expect ride.words() == ["BANANA", "MOON"]
+}
+
+test "she goes as high as level, and no higher" {
+  expect after(["BANANA", "TOMATO", "CAT"]).end().motion.height() == 900
+  expect after(["BANANA", "TOMATO"]).refusal("CAKE") == :too_high
+
+  // This would end low enough, but it goes too high on the way.
+  expect after(["BANANA", "TOMATO"]).refusal("BABOON") == :too_high
+}
+
+test "a word that's taken back can be used again, and leaves no trace" {
+  var ride = after(["MOON", "BANANA", "ANIMAL"])
+  ride.keep_first(1)
+  expect ride == after(["MOON"])
+  ride.add("BANANA")
+  expect ride == after(["MOON", "BANANA"])
+}
+
+test "the gaps between words make no difference to the swing" (picks: List<u16>) {
+  var ride = Ride(Course { ..short, swing: Swing(3.5, 20) })
+  for pick in picks {
+    ride.add(words.all[Int(pick) % words.all.size]) catch _ { continue }
+  }
+
+  expect ride.beats() == ride.course.perform(start, ride.words().join(""))
+}
