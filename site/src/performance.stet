@@ -1,0 +1,48 @@
+// A ride as it's acted out in time. The clock runs only while she has letters left, so when a word
+// was typed makes no difference to what it does.
+import ./course { Course }
+import ./ride { Ride, Turn }
+
+pub const beat_ms = 600
+
+pub type Performance { pub readonly ride: Ride, pub readonly elapsed_ms: Int }
+  claim 0 <= @elapsed_ms <= @ride.turns.sum(turn => turn.word.size) * beat_ms
+
+fn letters_in(turns: [Turn]) -> Int { turns.sum(turn => turn.word.size) }
+
+pub fn Performance.new(take course: Course) -> Performance {
+  Performance { ride: Ride(course), elapsed_ms: 0 }
+}
+
+pub fn Performance.letters_done(self) -> Int { @elapsed_ms / beat_ms }
+
+pub fn Performance.is_playing(self) -> Bool { @letters_done() < letters_in(@ride.turns) }
+
+pub fn Performance.has_stepped_off(self) -> Bool { @ride.is_finished() and not @is_playing() }
+
+pub fn Performance.advance(edit self, ms: Size) {
+  claim identical(@ride, old @ride)
+  claim @elapsed_ms == min(old @elapsed_ms + ms, letters_in(@ride.turns) * beat_ms)
+
+  // Every letter lasts exactly one beat: from any moment, a beat's time finishes just one more.
+  claim if ms == beat_ms and old @is_playing() { @letters_done() == old @letters_done() + 1 }
+
+  @elapsed_ms += min(ms, letters_in(@ride.turns) * beat_ms - @elapsed_ms)
+}
+
+// Queueing a word neither hurries nor holds up the letter that she's on.
+pub fn Performance.add(edit self, word: Str) {
+  claim @elapsed_ms == old @elapsed_ms
+
+  @ride.add(word)
+}
+
+// If she had got beyond the words that are kept, she goes back to the end of them.
+pub fn Performance.keep_first(edit self, count: Size) {
+  claim @elapsed_ms == min(old @elapsed_ms, letters_in(@ride.turns) * beat_ms)
+
+  @ride.keep_first(count)
+  @elapsed_ms = min(@elapsed_ms, letters_in(@ride.turns) * beat_ms)
+}
+
+pub fn Performance.rewind(edit self) { @elapsed_ms = 0 }

@@ -1,0 +1,37 @@
+import ./swing { Swing }
+
+const short = Course { swing: Swing(2.0, 30), branch: 360, step_off: 60 }
+
+test "each letter takes 600 ms, and she steps off when the last is over" {
+  var show = Performance(short)
+  show.add("BANANA")
+  show.add("ANIMAL")
+  show.advance(599)
+  expect show.letters_done() == 0
+  show.advance(1)
+  expect show.letters_done() == 1
+  show.advance(6599)
+  expect show.is_playing() and not show.has_stepped_off()
+  show.advance(1)
+  expect show.letters_done() == 12 and show.has_stepped_off()
+}
+
+test "time spent waiting for a word isn't counted" {
+  var show = Performance(short)
+  show.advance(5000)
+  show.add("CAT")
+  expect show.letters_done() == 0
+  show.advance(60_000)
+  show.add("ANIMAL")
+  expect show.letters_done() == 3 and show.is_playing()
+}
+
+test "taking back a word rewinds her only if she had started it" {
+  var show = Performance(short)
+  for word in ["CAT", "MOON", "OWL"] { show.add(word) }
+  show.advance(2000)
+  show.keep_first(2)
+  expect show.elapsed_ms == 2000
+  show.keep_first(1)
+  expect show.elapsed_ms == 1800 and not show.is_playing()
+}
