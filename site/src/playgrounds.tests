@@ -1,0 +1,34 @@
+import ./ride { ride_of }
+import ./words
+
+test "every playground can be finished in par with its own ideas" (place: Place) {
+  playground = at(place)
+  expect playground.place == place
+  expect playground.ideas.all(words.is_listed)
+  expect Set.of(playground.ideas).size == 12
+  expect playground.solution.all(word => playground.ideas.has(word))
+  expect ride_of(playground.course, playground.solution)?.is_finished() == true
+}
+
+fn finishes(place: Place, queued: Str) -> Bool {
+  ride_of(at(place).course, spaced(queued))?.is_finished() == true
+}
+
+test "words from the rest of the list can beat par" {
+  expect finishes(:school, "CHIMPANZEE AQUARIUM") and at(:school).par() == 3
+}
+
+test "a word that the advice recommends helps on every beat" {
+  for (place, word) in [
+    (Place.garden, "BANANA"),
+    (Place.school, "FANTASTIC"),
+    (Place.green, "MOONBEAM"),
+    (Place.hill, "SQUEAKY"),
+  ] {
+    expect at(place).advice.contains(word)
+    ride = ride_of(at(place).course, [word]) else panic("{word} was refused")
+    expect ride.beats().all(beat => beat.mark == :helps)
+  }
+}
+
+expect Place.garden.next() == :school and Place.midnight.next() is none
