@@ -11,6 +11,12 @@ import ./rhythm { Lean }
 // An angle as the player sees it, in tenths of a degree.
 pub type Tenths = Int
 
+pub fn degrees(angle: Tenths) -> Text {
+  require angle >= 0
+
+  if angle % 10 == 0 { "{angle / 10}°" } else { "{angle / 10}.{angle % 10}°" }
+}
+
 // Motion is kept a thousand times finer than it's shown, so that rounding doesn't build up.
 const fine_per_tenth = 1000
 const fine_per_degree = 10_000.0

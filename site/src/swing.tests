@@ -59,3 +59,5 @@ test "a swing moves as Newton says" (half_beats: HalfBeats, leans: List<Lean>) {
     expect (F64(motion.height()) / 10.0).is_near(slow.angle.hypot(slow.speed), 0.07)
   }
 }
+
+expect degrees(360) == "36°" and degrees(57) == "5.7°" and degrees(0) == "0°"

@@ -1,0 +1,15 @@
+form { display: flex; flex-flow: row nowrap; gap: 6px }
+
+input {
+  flex: 1;
+  min-width: 0;
+  background: white;
+  font: 700 1.15rem var(--font-tile);
+  letter-spacing: 0.08em;
+}
+
+input::placeholder { font-weight: 400; letter-spacing: 0 }
+input, form button { height: 44px }
+
+.notice { color: var(--hinders); font-size: 0.9rem }
+.notice:empty { position: absolute }

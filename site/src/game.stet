@@ -1,0 +1,93 @@
+// The state of the game, and everything that the player can do to it.
+import ./course { Position, start }
+import ./performance { Performance, beat_ms }
+import ./playgrounds { Place }
+import ./ride { Refusal, highest }
+import ./swing { degrees }
+import ./words
+
+pub var place = Place.garden
+pub var show = Performance(playgrounds.at(:garden).course)
+
+// What's in the field.
+pub var search = ""
+
+// Why the last word was refused, until the player does something else.
+pub var notice = ""
+
+pub live playground = playgrounds.at(@place)
+
+// These change far less often than `show`, which changes on every frame.
+pub live current = @show.ride
+pub live beats = @current.beats()
+pub live letters_done = @show.letters_done()
+pub live is_playing = @show.is_playing()
+pub live has_stepped_off = @show.has_stepped_off()
+
+// Where the letters that she has finished have left her.
+pub live position: Position = if @letters_done == 0 {
+  start
+} else {
+  @beats[@letters_done - 1].after
+}
+
+task keep_time {
+  run while @is_playing
+
+  var last_frame = await next_frame_ms()
+  loop {
+    now = await next_frame_ms()
+
+    // A hidden tab gets no frames. Counting a long gap as one beat means that no letter is skipped.
+    @show.advance(min(now - last_frame, beat_ms).to_size_clamped())
+    last_frame = now
+  }
+}
+
+fn next_frame_ms() -> Int { (await Window.next_frame()).to_int_clamped() }
+
+// A space ends a word, so several can be typed or pasted in a row.
+pub fn type_text(text: Str) {
+  @notice = ""
+  parts = text.split(' ').list()
+  for at, part in parts {
+    @search = words.tidy(part)
+    if at < parts.size - 1 { submit() }
+    if not @notice.is_empty() { return }
+  }
+}
+
+pub fn submit() {
+  if not @search.is_empty() { queue(copy @search) }
+}
+
+pub fn queue(word: Str) {
+  @show.add(word) catch refusal {
+    @notice = explain(refusal, word)
+    return
+  }
+
+  @search = ""
+  @notice = ""
+}
+
+fn explain(refusal: Refusal, word: Str) -> Text {
+  match refusal {
+    :finished => "She has all the words she needs."
+    :unlisted => "{word} isn't in her list."
+    :repeated => "{word} has been used, and words can't be repeated."
+    :too_high => "{word} would take her past {degrees(highest)}, and the ropes would go slack."
+  }
+}
+
+pub fn take_back() { keep_first((@current.turns.size - 1).to_size_clamped()) }
+
+pub fn start_over() {
+  keep_first(0)
+  @search = ""
+}
+
+fn keep_first(count: Size) {
+  @show.keep_first(count)
+  @notice = ""
+}
