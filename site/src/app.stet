@@ -2,6 +2,7 @@ import ./finder { Finder }
 import ./game
 import ./goals { Goals }
 import ./queue { Queue }
+import ./scene { Scene }
 
 view Page() {
   <div class="game light">
@@ -13,7 +14,10 @@ view Page() {
       </p>
     </header>
     <main>
-      <div class="stage"><Goals/></div>
+      <div class="stage">
+        <Goals/>
+        <Scene/>
+      </div>
       <section class="desk" aria-label="Choose a word">
         <h2>{game.playground.title}</h2>
         <p class="advice">{game.playground.advice}</p>

@@ -1,6 +1,6 @@
 // A ride as it's acted out in time. The clock runs only while she has letters left, so when a word
 // was typed makes no difference to what it does.
-import ./course { Course }
+import ./course { Beat, Course }
 import ./ride { Ride, Turn }
 
 pub const beat_ms = 600
@@ -46,3 +46,28 @@ pub fn Performance.keep_first(edit self, count: Size) {
 }
 
 pub fn Performance.rewind(edit self) { @elapsed_ms = 0 }
+
+// The beat that she's on, and how far through it she is, from 0 to 1.
+pub data Instant { letter: Text, beat: Beat, fraction: F64 }
+
+// While she waits for a word, this is the end of her last beat. It's none until she has a word.
+pub fn Performance.now(self) -> Instant? {
+  var left = @elapsed_ms
+  for at, turn in @ride.turns {
+    if left < turn.word.size * beat_ms or at == @ride.turns.size - 1 {
+      index = min(left / beat_ms, turn.word.size - 1)
+      fraction = F64(left - index * beat_ms) / F64(beat_ms)
+      return Instant { letter: turn.word[index..index + 1], beat: turn.beats[index], fraction }
+    }
+
+    left -= turn.word.size * beat_ms
+  }
+
+  none
+}
+
+// The swing's angle at this moment.
+pub fn Performance.degrees(self) -> F64 {
+  now = @now() else return 0.0
+  @ride.course.swing.degrees_during(now.beat.before.motion, now.beat.lean, now.fraction)
+}

@@ -35,3 +35,18 @@ test "taking back a word rewinds her only if she had started it" {
   show.keep_first(1)
   expect show.elapsed_ms == 1800 and not show.is_playing()
 }
+
+test "the picture is given the letter that she's on, and the angle partway through it" {
+  var show = Performance(short)
+  expect show.now() is none and show.degrees() == 0.0
+  show.add("CAT")
+  show.add("EMU")
+  show.advance(1800)
+  expect show.now()?.letter == "E" and show.degrees().is_near(-18.0, 0.01)
+
+  // Halfway through a beat, this swing is passing its resting angle.
+  show.advance(300)
+  expect show.now()?.fraction == 0.5 and show.degrees().is_near(3.0, 0.01)
+  show.advance(9000)
+  expect show.now()?.letter == "U" and show.degrees().is_near(36.0, 0.01)
+}

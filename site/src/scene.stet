@@ -1,0 +1,100 @@
+// The picture of the playground, with the girl on her swing.
+import browser
+import math { pi }
+import ./acting { Acting }
+import ./game
+import ./geometry { Point, mix, point, smooth }
+import ./girl
+import ./ink { Pen, block, disc, faded, line, oval, placed }
+import ./rig { Rig }
+
+// At least this much of the playground is always in view.
+const least_width = 720.0
+const least_height = 420.0
+const ground_depth = 44.0
+
+pub view Scene() {
+  <canvas
+    id="scene"
+    role="img"
+    aria-label="{game.playground.title}, with a girl on a swing"
+    on.mount={await animate(element)}
+  ></canvas>
+}
+
+fn animate(canvas: HTMLCanvasElement) {
+  pen = canvas.get_context("2d") else return
+  var acting = Acting {}, last_frame = await Window.next_frame()
+  loop {
+    now = await Window.next_frame()
+    acting.follow(game.show, (now - last_frame) / 1000.0)
+    last_frame = now
+    draw(pen, acting)
+  }
+}
+
+fn draw(pen: Pen, acting: Acting) {
+  (width, height) = ink.begin_frame(pen)
+  zoom = min(width / least_width, height / least_height)
+  rig = Rig(game.playground.course)
+  placed(pen, point(width / 2.0, height - ground_depth * zoom), 0.0, zoom, () => {
+    draw_sweep(pen, rig, acting)
+    draw_rider(pen, rig, acting)
+    draw_bubble(pen, rig, acting)
+  })
+}
+
+// A band along the seat's path shows how high she's swinging.
+fn draw_sweep(pen: Pen, rig: Rig, acting: Acting) {
+  height = F64(game.position.motion.height()) / 10.0
+  path = List.filled_by(41, at => rig.seat(mix(-height, height, F64(at) / 40.0)))
+  faded(pen, 0.45 - acting.since_step_off, () => line(pen, "white", 12.0, path))
+}
+
+fn draw_rider(pen: Pen, rig: Rig, acting: Acting) {
+  hop = hop_share(acting)
+  rope_angle =
+    acting.degrees * (acting.since_step_off * 4.0).cos() * (-acting.since_step_off * 0.6).exp()
+  at = rider_position(rig, acting)
+
+  // She stretches her legs for the branch, whichever way she's leaning.
+  tuck = mix(acting.lean, -1.0, smooth((acting.degrees - rig.branch + 14.0) / 12.0))
+  pose = girl.seated(acting.lean, tuck).toward(girl.cheering, hop)
+
+  oval(pen, "rgb(0 0 0 / 0.13)", point(at.x, 8.0), 26.0 * rig.size, 4.0 * rig.size)
+  line(pen, "#5d4a3a", 1.8 * rig.size, [rig.pivot, rig.seat(rope_angle)])
+  placed(pen, rig.seat(rope_angle), rope_angle, rig.size, () => girl.draw_seat(pen))
+  placed(pen, at, acting.degrees * (1.0 - hop), rig.size, () => {
+    girl.draw(pen, pose, acting.flutter * (1.0 - hop), acting.since_prize > 0.0)
+  })
+}
+
+fn hop_share(acting: Acting) -> F64 { smooth(acting.since_step_off / 0.6) }
+
+fn rider_position(rig: Rig, acting: Acting) -> Point {
+  hop = hop_share(acting)
+  landing = point(52.0 * rig.size, 8.0 - 38.0 * rig.size)
+  rig.seat(acting.degrees).toward(landing, hop).moved(0.0, -(hop * pi).sin() * 22.0 * rig.size)
+}
+
+// She calls out the letter that she's on, and asks for more when she has run out.
+fn draw_bubble(pen: Pen, rig: Rig, acting: Acting) {
+  if game.has_stepped_off { return }
+  head = rig.aboard(acting.degrees, point(acting.lean * 22.0 - 6.0, -48.0))
+  center = head.moved(-12.0 * rig.size - 22.0, -12.0 * rig.size - 26.0)
+  if game.is_playing and game.show.now() is some(now) {
+    placed(pen, center, 0.0, mix(0.7, 1.0, smooth(now.fraction * 5.0)), () => {
+      draw_letter(pen, ink.lean_tint(now.beat.lean), ink.lean_color(now.beat.lean), now.letter)
+      disc(pen, ink.paper, point(18.0, -17.0), 11.0)
+      ink.draw_mark(pen, now.beat.mark, point(18.0, -17.0), 5.5)
+    })
+  } else {
+    placed(pen, center, 0.0, 1.0, () => draw_letter(pen, ink.paper, ink.dark, "?"))
+  }
+}
+
+fn draw_letter(pen: Pen, fill: Str, color: Str, letter: Str) {
+  ink.shape(pen, fill, [point(4.0, 16.0), point(25.0, 27.0), point(17.0, 4.0)])
+  block(pen, fill, point(-20.0, -20.0), 40.0, 40.0, radius: 13.0)
+  ink.write(pen, color, letter, point(0.0, 2.0), 28.0)
+}

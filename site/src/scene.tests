@@ -1,0 +1,47 @@
+import test_tabs { BrowserTab, TestColor, css, wait }
+import ./helpers { enter, open_game, wait_beats }
+
+with test_tabs
+
+// The color at a point of the playground, which is measured from the ground under the swing.
+fn color(tab: BrowserTab, x: F64, y: F64) -> TestColor {
+  box = tab.bounding_box(css("#scene"))
+  zoom = min(box.width / 720.0, box.height / 420.0)
+  tab.color_at(css("#scene"), box.width / 2.0 + x * zoom, box.height + (y - 44.0) * zoom)
+}
+
+const seat_color = TestColor { r: 107, g: 66, b: 38, a: 255 }
+
+// In the garden the ropes hang from 271 above the ground, and the seat is 220 along them.
+fn has_seat_at(tab: BrowserTab, degrees: F64) -> Bool {
+  turn = degrees.to_radians()
+  color(tab, 220.0 * turn.sin(), 220.0 * turn.cos() - 271.0) == seat_color
+}
+
+test "the swing is drawn at the angle that her words have left it" {
+  tab = open_game()
+  wait(300ms)
+  expect has_seat_at(tab, 0.0)
+  enter(tab, "cat")
+  wait_beats(4)
+  expect has_seat_at(tab, -18.0) and not has_seat_at(tab, 18.0) and not has_seat_at(tab, 0.0)
+}
+
+const hair_color = TestColor { r: 58, g: 36, b: 32, a: 255 }
+
+// Whether her hair is this far in front of the ropes, at the height of her head.
+fn has_head_at(tab: BrowserTab, ahead: F64) -> Bool {
+  [-125.0, -132.0, -139.0].any(y => color(tab, ahead, y) == hair_color)
+}
+
+test "she leans back on a vowel and forward on a consonant" {
+  tab = open_game()
+
+  // Both of these words leave the swing hanging straight down.
+  enter(tab, "moon")
+  wait_beats(5)
+  expect has_head_at(tab, 30.0) and not has_head_at(tab, -62.0)
+  enter(tab, "able")
+  wait_beats(5)
+  expect has_head_at(tab, -62.0) and not has_head_at(tab, 30.0)
+}
