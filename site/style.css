@@ -37,6 +37,8 @@ body { background: #f5ecda; color: var(--ink) }
   background: none;
 }
 
+.game :is(h1, h2, h3, p) { margin-block: 0 }
+
 .masthead { display: flex; align-items: center; gap: 4px 18px }
 .masthead h1 { font-size: 1.7rem; white-space: nowrap }
 .masthead p { margin-inline-end: auto }
@@ -58,7 +60,7 @@ main {
 
 .stage { grid-area: stage; position: relative; display: flex; flex-direction: column; overflow: hidden }
 .desk { grid-area: desk; display: flex; flex-direction: column; gap: 10px; min-height: 0; padding: 16px }
-.desk h2 { font-size: 1.35rem }
+.desk h2 { font: 700 1.4rem var(--font-heading) }
 .queue { grid-area: queue }
 
 @media (max-width: 860px) {

@@ -23,7 +23,7 @@ pub fn seated(lean: F64, tuck: F64) -> Pose {
   }
 }
 
-pub const cheering = Pose { tilt: -5.0, thigh: 6.0, shin: -2.0, hand: point(17.0, -49.0) }
+pub const cheering = Pose { tilt: -5.0, thigh: 6.0, shin: -2.0, hand: point(15.0, -30.0) }
 
 pub fn Pose.toward(self, other: Pose, share: F64) -> Pose {
   Pose {
@@ -40,10 +40,14 @@ const hip = Point { x: -4.0, y: -6.0 }
 pub fn draw(pen: Pen, pose: Pose, flutter: F64, is_delighted: Bool) {
   draw_leg(pen, shaded_skin, pose.thigh + 5.0, pose.shin + 10.0)
   draw_leg(pen, skin, pose.thigh, pose.shin)
-  line(pen, coat, 12.0, [hip, hip.out(pose.thigh, 9.0)])
+  placed(pen, hip, pose.thigh, 1.0, () => {
+    disc(pen, coat, point(0.0, 0.0), 7.5)
+    shape(pen, coat, [point(-7.5, 0.0), point(-7.0, 13.0), point(9.0, 13.0), point(7.5, 0.0)])
+  })
+
   placed(pen, hip, -pose.tilt, 1.0, () => {
     draw_braid(pen, pose.tilt - 25.0 - flutter)
-    shape(pen, coat, [point(-9.0, 5.0), point(-6.0, -23.0), point(6.0, -23.0), point(9.0, 5.0)])
+    shape(pen, coat, [point(-7.5, 0.0), point(-6.0, -23.0), point(6.0, -23.0), point(7.5, 0.0)])
     disc(pen, coat, point(0.0, -22.5), 6.2)
     draw_head(pen, is_delighted)
   })

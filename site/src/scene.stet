@@ -2,11 +2,15 @@
 import browser
 import math { pi }
 import ./acting { Acting }
+import ./backdrop { Outlook }
 import ./game
 import ./geometry { Point, mix, point, smooth }
 import ./girl
 import ./ink { Pen, block, disc, faded, line, oval, placed }
+import ./prizes
 import ./rig { Rig }
+import ./themes { theme_of }
+import ./trees
 
 // At least this much of the playground is always in view.
 const least_width = 720.0
@@ -29,19 +33,33 @@ fn animate(canvas: HTMLCanvasElement) {
     now = await Window.next_frame()
     acting.follow(game.show, (now - last_frame) / 1000.0)
     last_frame = now
-    draw(pen, acting)
+    is_calm = Window.matches_media("(prefers-reduced-motion: reduce)")
+    draw(pen, acting, if is_calm { 0.0 } else { now / 1000.0 })
   }
 }
 
-fn draw(pen: Pen, acting: Acting) {
+fn draw(pen: Pen, acting: Acting, time: F64) {
   (width, height) = ink.begin_frame(pen)
   zoom = min(width / least_width, height / least_height)
   rig = Rig(game.playground.course)
+  theme = theme_of(game.place)
+  outlook = Outlook { half_width: width / zoom / 2.0, top: ground_depth - height / zoom, time }
   placed(pen, point(width / 2.0, height - ground_depth * zoom), 0.0, zoom, () => {
+    backdrop.draw(pen, game.place, theme, outlook)
+    trees.draw_prize_tree(pen, theme, rig, 9.0 * wobble(acting.since_prize, 16.0, 3.0))
+    trees.draw_support(pen, theme, rig)
     draw_sweep(pen, rig, acting)
     draw_rider(pen, rig, acting)
+    draw_prize(pen, rig, acting, time)
+    trees.draw_burst(pen, theme, rig.prize(), acting.since_prize)
+    backdrop.draw_weather(pen, theme, outlook)
     draw_bubble(pen, rig, acting)
   })
+}
+
+// A shake that starts from nothing and dies away.
+fn wobble(seconds: F64, speed: F64, damping: F64) -> F64 {
+  (seconds * speed).sin() * (-seconds * damping).exp()
 }
 
 // A band along the seat's path shows how high she's swinging.
@@ -69,11 +87,25 @@ fn draw_rider(pen: Pen, rig: Rig, acting: Acting) {
   })
 }
 
+// The prize drops into her lap, and she holds it up once she has stepped off.
+fn draw_prize(pen: Pen, rig: Rig, acting: Acting, time: F64) {
+  if acting.since_prize == 0.0 {
+    disc(pen, "rgb(255 255 255 / 0.4)", rig.prize(), 24.0 + 2.5 * (time * 3.0).sin())
+    line(pen, "#5d4a3a", 1.5, [rig.prize().moved(0.0, -24.0), rig.prize()])
+  }
+
+  raised = rider_position(rig, acting).moved(21.0 * rig.size, -37.0 * rig.size)
+  held = rig.aboard(acting.degrees, point(11.0, -16.0)).toward(raised, hop_share(acting))
+  caught = smooth(acting.since_prize / 0.55)
+  at = rig.prize().toward(held, caught).moved(0.0, -45.0 * (caught * pi).sin())
+  placed(pen, at, 0.0, mix(1.1, 0.55 * rig.size, caught), () => prizes.draw(pen, game.place))
+}
+
 fn hop_share(acting: Acting) -> F64 { smooth(acting.since_step_off / 0.6) }
 
 fn rider_position(rig: Rig, acting: Acting) -> Point {
   hop = hop_share(acting)
-  landing = point(52.0 * rig.size, 8.0 - 38.0 * rig.size)
+  landing = point(96.0 * rig.size, 8.0 - 38.0 * rig.size)
   rig.seat(acting.degrees).toward(landing, hop).moved(0.0, -(hop * pi).sin() * 22.0 * rig.size)
 }
 

@@ -45,3 +45,17 @@ test "she leans back on a vowel and forward on a consonant" {
   wait_beats(5)
   expect has_head_at(tab, -62.0) and not has_head_at(tab, 30.0)
 }
+
+const apple_color = TestColor { r: 214, g: 33, b: 47, a: 255 }
+
+test "the apple hangs on its branch until she reaches it, and goes back if she starts over" {
+  tab = open_game()
+  enter(tab, "banana")
+  wait_beats(4)
+  expect color(tab, 188.0, -158.0) == apple_color
+  wait_beats(3)
+  expect color(tab, 188.0, -158.0) != apple_color
+  tab.click("Start over")
+  wait(200ms)
+  expect color(tab, 188.0, -158.0) == apple_color
+}
