@@ -1,3 +1,4 @@
+import ./chart { Chart }
 import ./finder { Finder }
 import ./game
 import ./goals { Goals }
@@ -17,6 +18,7 @@ view Page() {
       <div class="stage">
         <Goals/>
         <Scene/>
+        <Chart/>
       </div>
       <section class="desk" aria-label="Choose a word">
         <h2>{game.playground.title}</h2>

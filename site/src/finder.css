@@ -11,5 +11,6 @@ input {
 input::placeholder { font-weight: 400; letter-spacing: 0 }
 input, form button { height: 44px }
 
-.notice { color: var(--hinders); font-size: 0.9rem }
-.notice:empty { position: absolute }
+/* This keeps room for two lines, so that the words below don't move under the pointer. */
+.feedback { flex: none; min-height: 2.7em; font-size: 0.9rem; line-height: 1.35 }
+.notice { color: var(--hinders) }

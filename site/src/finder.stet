@@ -1,4 +1,5 @@
 // Where the player types or picks the next word.
+import ./forecast
 import ./game
 
 pub view Finder() {
@@ -16,5 +17,10 @@ pub view Finder() {
     />
     <button class="primary" disabled={game.search.is_empty()}>"Queue"</button>
   </form>
-  <p class="notice" role="alert">{game.notice}</p>
+  <div class="feedback">
+    <p class="notice" role="alert">{game.notice}</p>
+    if game.notice.is_empty() and not game.draft.is_empty() {
+      <p class="forecast">{forecast.describe(game.current, game.draft, game.playground.prize)}</p>
+    }
+  </div>
 }

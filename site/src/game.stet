@@ -1,5 +1,6 @@
 // The state of the game, and everything that the player can do to it.
 import ./course { Position, start }
+import ./forecast
 import ./performance { Performance, beat_ms }
 import ./playgrounds { Place }
 import ./ride { Refusal, highest }
@@ -30,6 +31,10 @@ pub live position: Position = if @letters_done == 0 {
 } else {
   @beats[@letters_done - 1].after
 }
+
+// The word that's being tried out, and what it would do.
+pub live draft: Text = if @current.is_finished() { "" } else { @search }
+pub live draft_beats = forecast.beats_of(@current, @draft)
 
 task keep_time {
   run while @is_playing

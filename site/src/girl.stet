@@ -19,7 +19,7 @@ pub fn seated(lean: F64, tuck: F64) -> Pose {
     tilt: if lean < 0.0 { 46.0 * lean } else { 27.0 * lean },
     thigh: 90.0,
     shin: if tuck < 0.0 { 8.0 - 82.0 * tuck } else { 8.0 - 52.0 * tuck },
-    hand: point(0.0, -30.0),
+    hand: point(0.0, -26.0 + 3.0 * lean),
   }
 }
 
@@ -62,11 +62,10 @@ fn draw_leg(pen: Pen, color: Str, thigh: F64, shin: F64) {
   line(pen, boots, 7.5, [knee.out(shin, 12.0), ankle, ankle.out(shin + 75.0, 5.5)])
 }
 
-// Her elbow drops as far as it must for an arm of a fixed length to reach her hand.
+// The nearer her hand is to her shoulder, the further her elbow drops.
 fn draw_arm(pen: Pen, shoulder: Point, hand: Point) {
-  (across, down) = (hand.x - shoulder.x, hand.y - shoulder.y)
-  bend = min(across.hypot(down) / 22.0, 1.0).acos().to_degrees()
-  elbow = shoulder.out(across.atan2(down).to_degrees() - bend, 11.0)
+  share = min((hand.x - shoulder.x).hypot(hand.y - shoulder.y) / 22.0, 1.0)
+  elbow = shoulder.toward(hand, 0.5).moved(0.0, 11.0 * (1.0 - share * share).sqrt())
   line(pen, sleeve, 5.5, [shoulder, elbow, elbow.toward(hand, 0.75)])
   disc(pen, skin, hand, 3.2)
 }

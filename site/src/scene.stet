@@ -116,7 +116,7 @@ fn draw_bubble(pen: Pen, rig: Rig, acting: Acting) {
   center = head.moved(-12.0 * rig.size - 22.0, -12.0 * rig.size - 26.0)
   if game.is_playing and game.show.now() is some(now) {
     placed(pen, center, 0.0, mix(0.7, 1.0, smooth(now.fraction * 5.0)), () => {
-      draw_letter(pen, ink.lean_tint(now.beat.lean), ink.lean_color(now.beat.lean), now.letter)
+      draw_letter(pen, ink.lean_color(now.beat.lean), ink.paper, now.letter)
       disc(pen, ink.paper, point(18.0, -17.0), 11.0)
       ink.draw_mark(pen, now.beat.mark, point(18.0, -17.0), 5.5)
     })

@@ -1,0 +1,32 @@
+import test_tabs { BrowserTab, TestColor, css, wait }
+import ./helpers { enter, open_game }
+
+with test_tabs
+
+const green = TestColor { r: 35, g: 128, b: 63, a: 255 }
+const red = TestColor { r: 200, g: 50, b: 75, a: 255 }
+
+// In the garden, a beat is 30 pixels wide, and 60 pixels are 40.32°.
+fn wave_color(tab: BrowserTab, beats: F64, degrees: F64) -> TestColor {
+  tab.color_at(css("#chart"), 14.0 + 30.0 * beats, 70.0 - degrees * 60.0 / 40.32)
+}
+
+test "the wave passes through her angles, green where a letter helps and red where it hinders" {
+  tab = open_game()
+  enter(tab, "pumpkin")
+  wait(100ms)
+
+  // She ends her beats at -6°, 12°, -18°, 12° and -18°, and only the second P hinders.
+  expect wave_color(tab, 1.5, 3.0) == green and wave_color(tab, 2.5, -3.0) == green
+  expect wave_color(tab, 3.5, -3.0) == red and wave_color(tab, 4.5, -3.0) == green
+  expect wave_color(tab, 2.0, 12.0) == green and wave_color(tab, 2.0, -12.0) != green
+}
+
+test "the guide and the forecast follow what's typed" {
+  tab = open_game()
+  tab.type("Next word", "bananaop")
+  expect tab.texts(css(".forecast")) == ["8 of 8 would help. Reaches the apple. Ends at 24°."]
+  expect tab.name_of(css("#chart")) == "Her swing, beat by beat. Best next: back, forward, back."
+  tab.type("Next word", "bananaopera")
+  expect tab.name_of(css("#chart")) == "Her swing, beat by beat. She could step off here."
+}
