@@ -14,3 +14,43 @@ input, form button { height: 44px }
 /* This keeps room for two lines, so that the words below don't move under the pointer. */
 .feedback { flex: none; min-height: 2.7em; font-size: 0.9rem; line-height: 1.35 }
 .notice { color: var(--hinders) }
+
+.keys { display: flex; gap: 6px }
+.keys .back, .keys .forward { flex: auto; border: 0; font-weight: 700 }
+.keys .back { background: var(--back-tint) }
+.keys .forward { background: var(--forward-tint) }
+
+h3 {
+  padding-top: 10px;
+  border-top: 1px solid var(--rule);
+  color: var(--muted-foreground);
+  font: 600 0.85rem var(--font-sans);
+}
+
+.words { flex: 1; min-height: 0; margin: 0 -4px; padding: 4px; overflow-y: auto }
+.words > button { margin-top: 10px }
+ul { display: flex; flex-wrap: wrap; gap: 6px; margin: 0; padding: 0; list-style: none }
+
+li {
+  margin: 0;
+  padding: 5px 8px;
+  border: 1px solid var(--rule);
+  border-radius: 8px;
+  background: white;
+  font: 700 0.9rem / 1.4 var(--font-tile);
+  white-space: nowrap;
+  cursor: pointer;
+}
+
+li span { padding: 1px }
+li .back { background: var(--back-tint) }
+li[aria-selected="true"] { box-shadow: 0 0 0 2px var(--ink) }
+li[aria-disabled="true"] { opacity: 0.4; text-decoration: line-through; cursor: not-allowed }
+
+@media (hover: hover) {
+  li:hover:not([aria-disabled="true"]) { border-color: var(--ink) }
+}
+
+@media (max-width: 860px) {
+  .words { flex: none; height: 170px }
+}

@@ -13,6 +13,9 @@ pub var show = Performance(playgrounds.at(:garden).course)
 // What's in the field.
 pub var search = ""
 
+// The word in the list that the pointer or the arrow keys are on.
+var browsed: Text? = none
+
 // Why the last word was refused, until the player does something else.
 pub var notice = ""
 
@@ -33,7 +36,7 @@ pub live position: Position = if @letters_done == 0 {
 }
 
 // The word that's being tried out, and what it would do.
-pub live draft: Text = if @current.is_finished() { "" } else { @search }
+pub live draft: Text = if @current.is_finished() { "" } else { @browsed else @search }
 pub live draft_beats = forecast.beats_of(@current, @draft)
 
 task keep_time {
@@ -62,8 +65,18 @@ pub fn type_text(text: Str) {
   }
 }
 
+// A word that has been used can't be tried out, since it can't be queued.
+pub fn try_out(word: Text?) {
+  @browsed = if word is some(it) and not @current.has_used(it) { word } else { none }
+  if @browsed is not none { @notice = "" }
+}
+
 pub fn submit() {
-  if not @search.is_empty() { queue(copy @search) }
+  if @search.has('<') or @search.has('>') {
+    @notice = "That's a rhythm. Pick a word below that has it."
+  } else if not @search.is_empty() {
+    queue(copy @search)
+  }
 }
 
 pub fn queue(word: Str) {

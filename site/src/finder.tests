@@ -1,0 +1,88 @@
+import test_tabs { BrowserTab, css, role }
+import ./helpers { enter, notice, open_game, queued_words }
+
+with test_tabs
+
+fn listed(tab: BrowserTab) -> List<Text> { tab.texts(role(:option)) }
+
+fn forecast_shown(tab: BrowserTab) -> Text { tab.texts(css(".forecast")).join("") }
+
+test "an idea is queued by a click, once" {
+  tab = open_game()
+  expect listed(tab)[..3] == ["BANANA", "MOON", "PUMPKIN"]
+  tab.double_click(role(:option, "BANANA"))
+  expect queued_words(tab) == ["BANANA"] and tab.is_focused("Next word")
+  expect tab.texts(css("[aria-disabled=true]")) == ["BANANA"]
+  tab.click("Take back")
+  expect tab.count(css("[aria-disabled=true]")) == 0
+}
+
+test "a double click on a match doesn't also queue the idea that takes its place" {
+  tab = open_game()
+  tab.type("Next word", "pump")
+  tab.double_click(role(:option, "PUMP"))
+  expect queued_words(tab) == ["PUMP"]
+}
+
+test "pointing at a word tries it out, and leaving it goes back to what's typed" {
+  tab = open_game()
+  tab.type("Next word", "pump")
+  expect listed(tab) == ["PUMP", "PUMPING", "PUMPKIN", "PUMPKINS"]
+  expect tab.texts(css(".desk h3")) == ["4 words start like that"]
+  tab.hover(role(:option, "PUMPKIN"))
+  expect forecast_shown(tab) == "6 of 7 would help. Ends at 30°."
+  tab.hover(css("h1"))
+  expect forecast_shown(tab) == "3 of 4 would help. Ends at 12°."
+}
+
+test "the arrow keys try words out, and Enter queues the one that they're on" {
+  tab = open_game()
+  tab.press("down")
+  tab.press("down")
+  expect forecast_shown(tab) == "2 of 4 would help. Ends at 0°."
+  tab.press("enter")
+  expect queued_words(tab) == ["MOON"] and forecast_shown(tab) == ""
+  tab.press("enter")
+  expect queued_words(tab) == ["MOON"]
+}
+
+test "Enter queues just what was typed, and never a longer word that starts with it" {
+  tab = open_game()
+  tab.press("down")
+  enter(tab, "pumpk")
+  expect queued_words(tab).is_empty() and notice(tab) == "PUMPK isn't in her list."
+}
+
+test "the rhythm keys find words by their pattern" {
+  tab = open_game()
+  tab.click("> any consonant")
+  for _ in 0..5 { tab.click("< any vowel") }
+  expect tab.value("Next word") == "><<<<<" and listed(tab) == ["QUEUEING"]
+  tab.click("Queue")
+  expect notice(tab) == "That's a rhythm. Pick a word below that has it."
+  tab.click("< any vowel")
+  expect tab.texts(css(".desk h3")) == ["No word in her list starts like that"]
+  tab.click("Clear")
+  expect listed(tab).size == 12
+}
+
+test "a long list is shown a part at a time" {
+  tab = open_game()
+  tab.type("Next word", "b")
+  expect listed(tab).size == 60
+  tab.click("Show more")
+  expect listed(tab).size == 120
+  tab.type("Next word", "s")
+  expect listed(tab).size == 60
+}
+
+test "Backspace in an empty field takes back a word, but not by being held down" {
+  tab = open_game()
+  tab.paste("Next word", "cat emu o")
+  tab.key_down("backspace")
+  tab.key_repeat("backspace")
+  tab.key_up("backspace")
+  expect tab.value("Next word") == "" and queued_words(tab) == ["CAT", "EMU"]
+  tab.press("backspace")
+  expect queued_words(tab) == ["CAT"]
+}
