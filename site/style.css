@@ -44,12 +44,32 @@ body { background: #f5ecda; color: var(--ink) }
 .masthead p { margin-inline-end: auto }
 .masthead b { font-weight: 600 }
 
-main {
+.places { flex: none; gap: 6px; border: 0; box-shadow: none; overflow-x: auto }
+
+.places [role="tab"] {
+  flex: 1 0 auto;
+  flex-direction: column;
+  gap: 1px;
+  height: auto;
+  padding: 5px 12px;
+  border: 1px solid var(--rule);
+  border-radius: 10px;
+  background: var(--paper);
+  box-shadow: none;
+  color: var(--ink);
+  outline-offset: -4px;
+}
+
+.places [role="tab"][aria-selected="true"] { border-color: transparent; background: #27586b; color: white; outline-color: white }
+
+.playground {
   display: grid;
   flex: 1;
   grid-template: "stage desk" minmax(0, 1fr) "queue desk" auto / minmax(0, 1fr) 340px;
   gap: 12px;
   min-height: 0;
+  margin: 0;
+  padding: 0;
 }
 
 .stage, .desk, .queue {
@@ -59,7 +79,7 @@ main {
 }
 
 .stage { grid-area: stage; position: relative; display: flex; flex-direction: column; overflow: hidden }
-.desk { grid-area: desk; display: flex; flex-direction: column; gap: 10px; min-height: 0; padding: 16px }
+.desk { grid-area: desk; display: flex; flex-direction: column; gap: 10px; min-height: 0; padding: 16px; outline: none }
 .desk h2 { font: 700 1.4rem var(--font-heading) }
 .queue { grid-area: queue }
 
@@ -68,6 +88,6 @@ main {
   .masthead { flex-wrap: wrap; column-gap: 2px }
   .masthead h1 { font-size: 1.35rem; margin-inline-end: auto }
   .masthead p { order: 1; width: 100%; font-size: 0.85rem }
-  main { grid-template: "stage" "desk" "queue" / minmax(0, 1fr); gap: 8px }
+  .playground { grid-template: "stage" "desk" "queue" / minmax(0, 1fr); gap: 8px }
   .desk { padding: 12px; gap: 8px }
 }

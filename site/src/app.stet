@@ -1,12 +1,17 @@
+import widgets/tabs
 import ./chart { Chart }
 import ./finder { Finder }
 import ./game
 import ./goals { Goals }
 import ./queue { Queue }
 import ./scene { Scene }
+import ./scores { PlaygroundTabs, Result }
+import ./words
+
+task begin { finder.offer_field() }
 
 view Page() {
-  <div class="game light">
+  <main class="game light" on.keydown={type_anywhere(event)}>
     <header class="masthead">
       <h1>"Pumping the Swing"</h1>
       <p>
@@ -14,18 +19,37 @@ view Page() {
         <b class="forward">"Consonants lean forward."</b>
       </p>
     </header>
-    <main>
-      <div class="stage">
+    <PlaygroundTabs/>
+    <tabs.Panel id="playgrounds" class="playground">
+      <div class="stage" key={game.place}>
         <Goals/>
         <Scene/>
         <Chart/>
       </div>
-      <section class="desk" aria-label="Choose a word">
-        <h2>{game.playground.title}</h2>
-        <p class="advice">{game.playground.advice}</p>
-        <Finder/>
-      </section>
+      <Desk/>
       <Queue/>
-    </main>
-  </div>
+    </tabs.Panel>
+  </main>
+}
+
+view Desk() {
+  <section class="desk" tabindex="-1">
+    <h2>{game.playground.title}</h2>
+    if game.has_stepped_off {
+      <Result/>
+    } else {
+      <p class="advice">{game.playground.advice}</p>
+      <Finder/>
+    }
+  </section>
+}
+
+// A letter goes to the field even if a button has the focus.
+fn type_anywhere(key: KeyEvent) {
+  is_shortcut = key.ctrl or key.meta or key.alt
+  if key.in_text_field or is_shortcut or key.key.size != 1 or game.has_stepped_off { return }
+  if words.tidy(key.key).is_empty() { return }
+  key.prevent_default()
+  game.type_text(game.search + key.key)
+  Window.focus("word")
 }

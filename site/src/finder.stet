@@ -7,6 +7,11 @@ import ./words
 
 const page_size = 60
 
+// On a phone, focusing the field would bring up a keyboard over the swing.
+pub fn offer_field() {
+  if not Window.matches_media("(pointer: coarse)") { Window.focus("word") }
+}
+
 pub view Finder() {
   var shown_count = page_size
   var hovered: Text? = none
@@ -58,7 +63,6 @@ pub view Finder() {
       autocomplete="off"
       autocapitalize="characters"
       spellcheck="false"
-      autofocus
       value={game.search}
       on.input={game.type_text(value)}
       on.keydown={press(event)}
@@ -78,7 +82,6 @@ pub view Finder() {
       on.pointerleave={@hovered = none}
     >
       for at, word in @shown key word {
-        // A pick changes the list, so a double click's second half would land on another word.
         <li
           id={@list.option_id(at)}
           role="option"
@@ -86,7 +89,7 @@ pub view Finder() {
           aria-selected={@active == word}
           aria-disabled={@used.has(word)}
           on.pointermove={if not event.touch { @hovered = word }}
-          on.click={if event.click_count < 2 { game.queue(word) }}
+          on.click={game.queue(word)}
         >
           <Spelling word={word}/>
         </li>

@@ -1,14 +1,25 @@
 // The state of the game, and everything that the player can do to it.
+import storage
 import ./course { Position, start }
 import ./forecast
 import ./performance { Performance, beat_ms }
 import ./playgrounds { Place }
+import ./progress { Progress }
 import ./ride { Refusal, highest }
 import ./swing { degrees }
 import ./words
 
-pub var place = Place.garden
-pub var show = Performance(playgrounds.at(:garden).course)
+live saved = storage.slot("pumping-the-swing", Progress {})
+
+// The fewest words that other playground has been finished with, in the playgrounds' order.
+pub live scores = Place.all.map(other => @saved.value.fewest(other))
+
+// The page opens at the first playground that hasn't been finished.
+pub var place = Place.all.first_where(other => @scores[Int(other)] is none) else Place.garden
+pub var show = Performance(playgrounds.at(@place).course)
+
+// The rides that were left in other playgrounds, to come back to.
+var parked = Map<Place, Performance>()
 
 // What's in the field.
 pub var search = ""
@@ -49,8 +60,24 @@ task keep_time {
     // A hidden tab gets no frames. Counting a long gap as one beat means that no letter is skipped.
     @show.advance(min(now - last_frame, beat_ms).to_size_clamped())
     last_frame = now
+    if @show.has_stepped_off() { record_score() }
   }
 }
+
+fn record_score() {
+  (here, queued) = (@place, @current.words())
+  @saved.change(it => it.record(here, queued))
+}
+
+pub fn go_to(next: Place) {
+  @parked[@place] = @show
+  @place = next
+  @show = @parked.get(next) else Performance(playgrounds.at(next).course)
+  @search = ""
+  @notice = ""
+}
+
+pub fn watch_again() { @show.rewind() }
 
 fn next_frame_ms() -> Int { (await Window.next_frame()).to_int_clamped() }
 

@@ -1,0 +1,80 @@
+// The row of playgrounds with their stars, and the card that ends a ride.
+import icons { Icon }
+import widgets/tabs
+import ./finder
+import ./game
+import ./playgrounds { Place }
+import ./progress { stars }
+
+pub view PlaygroundTabs() {
+  <tabs.Tabs
+    id="playgrounds"
+    class="places"
+    aria-label="Playgrounds"
+    items={Place.all}
+    selected={game.place}
+    on.select={game.go_to(value)}
+  >
+    view label(place) { <TabLabel place={place}/> }
+  </tabs.Tabs>
+}
+
+view TabLabel(place: Place) {
+  live playground = playgrounds.at(place)
+  live earned = game.scores[Int(place)].map(fewest => stars(fewest, @playground.par())) else 0
+
+  <span class="name">{@playground.title}</span>
+  <Stars earned={@earned}/>
+}
+
+view Stars(earned: Int) {
+  <span class="stars" role="img" aria-label="{earned} of 3 stars">
+    for at in 0..3 { <span class.earned={at < earned}>"★"</span> }
+  </span>
+}
+
+pub view Result() {
+  live count = game.current.turns.size
+  live par = game.playground.par()
+  live helping = game.beats.count(beat => beat.mark == :helps)
+
+  <div class="result">
+    <Stars earned={stars(@count, @par)}/>
+    <h3>{verdict(@count, @par)}</h3>
+    <p>"She got the {game.playground.prize} and stepped off in {@count.with_noun("word")}."</p>
+    <dl>
+      <div><dt>"Par"</dt><dd>{@par}</dd></div>
+      <div><dt>"Your best"</dt><dd>{game.scores[Int(game.place)] else @count}</dd></div>
+      <div><dt>"Letters helped"</dt><dd>"{@helping} of {game.beats.size}"</dd></div>
+    </dl>
+    if game.place.next() is some(next) {
+      <button class="primary" on.click={go_on(next)}>
+        "Next playground"<Icon name={icons.arrow_right}/>
+      </button>
+    } else {
+      <p>"That was the last playground. Most of them can be done in less than par."</p>
+    }
+    <button on.click={try_again()}><Icon name={icons.rotate_ccw}/>"Try again"</button>
+    <button on.click={game.watch_again()}><Icon name={icons.play}/>"Watch again"</button>
+  </div>
+}
+
+fn go_on(next: Place) {
+  game.go_to(next)
+  finder.offer_field()
+}
+
+fn try_again() {
+  game.start_over()
+  finder.offer_field()
+}
+
+fn verdict(count: Int, par: Int) -> Text {
+  if count < par {
+    "{par - count} under par!"
+  } else if count == par {
+    "Right on par!"
+  } else {
+    "{count - par} over par"
+  }
+}

@@ -1,0 +1,97 @@
+import test_tabs { BrowserTab, css, open_blank_tab, role, wait }
+import ./helpers { enter, height, open_game, queued, queued_words, wait_beats }
+
+with test_tabs
+
+fn play(tab: BrowserTab, words: Str) {
+  tab.paste("Next word", "{words} ")
+  wait_beats(words.replace(" ", "").size)
+}
+
+fn choose(tab: BrowserTab, title: Str) { tab.click(css("[role=tab]", showing: title)) }
+
+fn garden_stars(tab: BrowserTab) -> Text { tab.name_of(css("[role=tab]:first-child .stars")) }
+
+test "a finished ride is scored, and the next visit starts at the next playground" {
+  tab = open_game()
+  play(tab, "moon banana animal")
+  expect tab.texts(css(".result h3")) == ["1 over par"]
+  expect tab.is_visible("She got the apple and stepped off in 3 words.")
+  expect tab.texts(css(".result dd")) == ["2", "3", "14 of 16"]
+  expect garden_stars(tab) == "2 of 3 stars"
+  tab.reload()
+  expect tab.texts(css(".desk h2")) == ["School Yard"] and garden_stars(tab) == "2 of 3 stars"
+}
+
+test "a worse ride doesn't spoil the best" {
+  tab = open_game()
+  play(tab, "banana opera")
+  expect tab.texts(css(".result h3")) == ["Right on par!"]
+  tab.click("Try again")
+  expect queued(tab).is_empty() and tab.is_focused("Next word")
+  play(tab, "cat emu opera")
+  expect tab.texts(css(".result dd")) == ["2", "2", "11 of 11"]
+  expect tab.name_of(css(".result .stars")) == "2 of 3 stars"
+    and garden_stars(tab) == "3 of 3 stars"
+}
+
+test "a ride that's taken back before she steps off earns nothing" {
+  tab = open_game()
+  tab.paste("Next word", "banana opera ")
+  wait_beats(10)
+  tab.click("Take back")
+  wait_beats(2)
+  expect garden_stars(tab) == "0 of 3 stars" and height(tab) == "36°"
+}
+
+test "a ride can be watched again, and then leads on to the next playground" {
+  tab = open_game()
+  play(tab, "banana opera")
+  tab.click("Watch again")
+  wait_beats(2)
+  expect height(tab) == "12°" and queued_words(tab) == ["BANANA", "OPERA"]
+  wait_beats(9)
+  tab.click("Next playground")
+  expect tab.texts(css(".goals .current")) == ["Reach the kite at 40°"]
+    and tab.is_focused("Next word")
+  play(tab, "chimpanzee aquarium")
+  expect tab.texts(css(".result h3")) == ["1 under par!"]
+}
+
+test "each playground keeps its own ride, which waits while the player is away" {
+  tab = open_game()
+  enter(tab, "banana")
+  wait_beats(2)
+  choose(tab, "Seaside")
+  expect queued(tab).is_empty() and height(tab) == "0°"
+  enter(tab, "banana")
+  wait_beats(6)
+  expect queued_words(tab) == ["BANANA"]
+  choose(tab, "Back Garden")
+  expect queued(tab) == ["BANANA, B helps, A helps"] and height(tab) == "12°"
+  wait_beats(4)
+  expect height(tab) == "36°"
+}
+
+test "typing goes to the field from anywhere" {
+  tab = open_game()
+  choose(tab, "Seaside")
+  for key in ["s", "e", "a", "space"] { tab.press(key) }
+  expect queued_words(tab) == ["SEA"]
+}
+
+test "saved scores that are damaged or made up are ignored" {
+  tab = open_blank_tab()
+  tab.store(:local, "pumping-the-swing", each("not json", `{"best":{"garden":["BANANA"]}}`))
+  tab.visit("/")
+  expect tab.texts(css(".desk h2")) == ["Back Garden"] and garden_stars(tab) == "0 of 3 stars"
+}
+
+test "two windows that finish at once keep both scores" {
+  (one, other) = (open_game(), open_game())
+  choose(other, "School Yard")
+  other.paste("Next word", "chimpanzee aquarium ")
+  play(one, "moon banana noon opera")
+  one.reload()
+  expect one.texts(css(".desk h2")) == ["Village Green"]
+}
