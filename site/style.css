@@ -90,4 +90,5 @@ body { background: #f5ecda; color: var(--ink) }
   .masthead p { order: 1; width: 100%; font-size: 0.85rem }
   .playground { grid-template: "stage" "desk" "queue" / minmax(0, 1fr); gap: 8px }
   .desk { padding: 12px; gap: 8px }
+  .desk h2 { position: absolute; clip-path: inset(50%) }
 }

@@ -16,12 +16,13 @@ test "she performs a word at one letter a beat, and each is marked as she finish
 
 test "the goals are ticked off in turn" {
   tab = open_game()
-  expect tab.texts(css(".goals li")) == ["Reach the apple at 36°", "End a word at 6° or less"]
+  expect tab.texts(css(".goals li"))
+    == ["Reach the apple at 36°", "Step off: end a word at 6° or less"]
   tab.paste("Next word", "banana opera ")
   wait_beats(5)
   expect tab.count(css(".goals .done")) == 0
   wait(600ms)
-  expect tab.texts(css(".goals .current")) == ["End a word at 6° or less"]
+  expect tab.texts(css(".goals .current")) == ["Step off: end a word at 6° or less"]
   expect tab.count(css(".goals .done")) == 1 and height(tab) == "36°"
   wait_beats(5)
   expect tab.count(css(".goals .done")) == 2 and height(tab) == "6°"
@@ -84,4 +85,14 @@ test "taking back a word puts her where it began, and starting over stops her" {
   tab.click("Start over")
   wait_beats(1)
   expect queued(tab).is_empty() and height(tab) == "0°"
+}
+
+test "the page fits a small phone, even with a long word in the queue" {
+  tab = open_game()
+  tab.resize(320, 640)
+  enter(tab, "neighborhood")
+  tab.type("Next word", "<")
+  expect queued(tab).size == 1 and not tab.overflows_horizontally(css("html"))
+  expect not tab.overflows_horizontally(css(".queue"))
+    and not tab.overflows_horizontally(css(".desk"))
 }

@@ -129,8 +129,9 @@ fn draw(pen: Pen, camera: Camera) {
     if -camera.step < camera.x(F64(at)) < camera.width { draw_column(pen, camera, at, column) }
   }
 
+  // The wave is drawn from the right, so that the prize isn't covered by the beat after it.
   draw_targets(pen, camera)
-  for at, column in @columns {
+  for at, column in reverse @columns {
     if -camera.step < camera.x(F64(at)) < camera.width { draw_wave(pen, camera, at, column) }
   }
 
@@ -244,9 +245,11 @@ fn draw_wave(pen: Pen, camera: Camera, at: Int, column: Column) {
     :guide => line(pen, "#cfc5b0", 1.5, path)
   }
 
-  if beat.touches_branch() and column.kind != :guide {
+  if beat.touches_branch() {
     touch = path.min_by(spot => spot.y) else return
-    ink.placed(pen, touch, 0.0, 0.6, () => prizes.draw(pen, game.place))
+    faded(pen, if column.kind == :guide { 0.5 } else { 1.0 }, () => {
+      ink.placed(pen, touch, 0.0, 0.6, () => prizes.draw(pen, game.place))
+    })
   }
 }
 

@@ -41,5 +41,8 @@ pub fn describe(ride: Ride, draft: Str, prize: Str) -> Text {
   helping = beats.count(beat => beat.mark == :helps)
   touch = if beats.any(beat => beat.touches_branch()) { "Reaches the {prize}. " } else { "" }
   outcome = if ride.course.can_step_off(end) { "Steps off" } else { "Ends" }
-  "{helping} of {beats.size} would help. {touch}{outcome} at {degrees(end.motion.height())}."
+  is_yet_to_touch = end.aim == :climb and end.motion.height() >= ride.course.branch
+  caveat = if is_yet_to_touch { ", but has yet to swing out to the {prize}" } else { "" }
+  height = degrees(end.motion.height())
+  "{helping} of {beats.size} would help. {touch}{outcome} at {height}{caveat}."
 }

@@ -30,6 +30,8 @@ test "following the guide finishes every playground, and never goes too high" (p
 
 test "a draft is described by what it would do after the words that are queued" {
   expect describe(after(:garden, []), "MOON", "apple") == "2 of 4 would help. Ends at 0°."
+  expect describe(after(:garden, []), "ANIMAL", "apple")
+    == "6 of 6 would help. Ends at 36°, but has yet to swing out to the apple."
   expect describe(after(:garden, ["CAT"]), "<><<", "apple")
     == "4 of 4 would help. Reaches the apple. Ends at 30°."
   expect describe(after(:garden, ["BANANA"]), "ORIGAMI", "apple")

@@ -13,7 +13,7 @@ pub view Goals() {
         "Reach the {game.playground.prize} at {degrees(@course.branch)}"
       </Goal>
       <Goal is_current={@has_prize and not game.has_stepped_off} is_done={game.has_stepped_off}>
-        "End a word at {degrees(@course.step_off)} or less"
+        "Step off: end a word at {degrees(@course.step_off)} or less"
       </Goal>
     </ol>
     <p class="height">"Swinging " <b>{degrees(game.position.motion.height())}</b></p>

@@ -1,5 +1,5 @@
 section { min-height: 104px; max-height: 160px; padding: 8px 10px 8px 16px; overflow-y: auto }
-header { display: flex; align-items: center; gap: 2px; margin-bottom: 6px }
+header { display: flex; flex-wrap: wrap; align-items: center; gap: 2px; margin-bottom: 6px }
 h2 { margin-inline-end: auto; font-size: 1.1rem; white-space: nowrap }
 small { margin-inline-start: 6px; color: var(--muted-foreground); font: 0.85rem var(--font-sans) }
 ol { display: flex; flex-wrap: wrap; gap: 0 14px; margin: 0; padding: 0; list-style: none }

@@ -49,7 +49,7 @@ fn draw(pen: Pen, acting: Acting, time: F64) {
     trees.draw_prize_tree(pen, theme, rig, 9.0 * wobble(acting.since_prize, 16.0, 3.0))
     trees.draw_support(pen, theme, rig)
     draw_sweep(pen, rig, acting)
-    draw_rider(pen, rig, acting)
+    draw_rider(pen, rig, acting, theme.rope)
     draw_prize(pen, rig, acting, time)
     trees.draw_burst(pen, theme, rig.prize(), acting.since_prize)
     backdrop.draw_weather(pen, theme, outlook)
@@ -66,10 +66,10 @@ fn wobble(seconds: F64, speed: F64, damping: F64) -> F64 {
 fn draw_sweep(pen: Pen, rig: Rig, acting: Acting) {
   height = F64(game.position.motion.height()) / 10.0
   path = List.filled_by(41, at => rig.seat(mix(-height, height, F64(at) / 40.0)))
-  faded(pen, 0.45 - acting.since_step_off, () => line(pen, "white", 12.0, path))
+  faded(pen, 0.36 - acting.since_step_off, () => line(pen, "white", 12.0, path))
 }
 
-fn draw_rider(pen: Pen, rig: Rig, acting: Acting) {
+fn draw_rider(pen: Pen, rig: Rig, acting: Acting, rope_color: Str) {
   hop = hop_share(acting)
   rope_angle =
     acting.degrees * (acting.since_step_off * 4.0).cos() * (-acting.since_step_off * 0.6).exp()
@@ -80,7 +80,7 @@ fn draw_rider(pen: Pen, rig: Rig, acting: Acting) {
   pose = girl.seated(acting.lean, tuck).toward(girl.cheering, hop)
 
   oval(pen, "rgb(0 0 0 / 0.13)", point(at.x, 8.0), 26.0 * rig.size, 4.0 * rig.size)
-  line(pen, "#5d4a3a", 1.8 * rig.size, [rig.pivot, rig.seat(rope_angle)])
+  line(pen, rope_color, 1.8 * rig.size, [rig.pivot, rig.seat(rope_angle)])
   placed(pen, rig.seat(rope_angle), rope_angle, rig.size, () => girl.draw_seat(pen))
   placed(pen, at, acting.degrees * (1.0 - hop), rig.size, () => {
     girl.draw(pen, pose, acting.flutter * (1.0 - hop), acting.since_prize > 0.0)
@@ -105,7 +105,7 @@ fn hop_share(acting: Acting) -> F64 { smooth(acting.since_step_off / 0.6) }
 
 fn rider_position(rig: Rig, acting: Acting) -> Point {
   hop = hop_share(acting)
-  landing = point(96.0 * rig.size, 8.0 - 38.0 * rig.size)
+  landing = point(36.0 * rig.size, 8.0 - 38.0 * rig.size)
   rig.seat(acting.degrees).toward(landing, hop).moved(0.0, -(hop * pi).sin() * 22.0 * rig.size)
 }
 
@@ -113,20 +113,27 @@ fn rider_position(rig: Rig, acting: Acting) -> Point {
 fn draw_bubble(pen: Pen, rig: Rig, acting: Acting) {
   if game.has_stepped_off { return }
   head = rig.aboard(acting.degrees, point(acting.lean * 22.0 - 6.0, -48.0))
-  center = head.moved(-12.0 * rig.size - 22.0, -12.0 * rig.size - 26.0)
+  corner = head.moved(-10.0 * rig.size, -10.0 * rig.size - 8.0)
   if game.is_playing and game.show.now() is some(now) {
-    placed(pen, center, 0.0, mix(0.7, 1.0, smooth(now.fraction * 5.0)), () => {
-      draw_letter(pen, ink.lean_color(now.beat.lean), ink.paper, now.letter)
-      disc(pen, ink.paper, point(18.0, -17.0), 11.0)
-      ink.draw_mark(pen, now.beat.mark, point(18.0, -17.0), 5.5)
+    placed(pen, corner, 0.0, mix(0.7, 1.0, smooth(now.fraction * 5.0)), () => {
+      draw_balloon(pen, 46.0)
+      block(pen, ink.lean_color(now.beat.lean), point(-43.0, -43.0), 40.0, 40.0, radius: 11.0)
+      ink.write(pen, ink.paper, now.letter, point(-23.0, -21.0), 28.0)
+      disc(pen, ink.paper, point(0.0, -44.0), 12.0)
+      ink.draw_mark(pen, now.beat.mark, point(0.0, -44.0), 6.0)
     })
   } else {
-    placed(pen, center, 0.0, 1.0, () => draw_letter(pen, ink.paper, ink.dark, "?"))
+    // The question is wide, and she may be waiting near the edge of the picture.
+    placed(pen, point(max(corner.x, 150.0 - least_width / 2.0), corner.y), 0.0, 1.0, () => {
+      draw_balloon(pen, 142.0)
+      question = if game.beats.is_empty() { "First word?" } else { "Next word?" }
+      ink.write(pen, ink.dark, question, point(-71.0, -22.0), 19.0)
+    })
   }
 }
 
-fn draw_letter(pen: Pen, fill: Str, color: Str, letter: Str) {
-  ink.shape(pen, fill, [point(4.0, 16.0), point(25.0, 27.0), point(17.0, 4.0)])
-  block(pen, fill, point(-20.0, -20.0), 40.0, 40.0, radius: 13.0)
-  ink.write(pen, color, letter, point(0.0, 2.0), 28.0)
+// A speech balloon, with its bottom right corner at the origin.
+fn draw_balloon(pen: Pen, width: F64) {
+  ink.shape(pen, ink.paper, [point(-20.0, -2.0), point(4.0, 8.0), point(-3.0, -16.0)])
+  block(pen, ink.paper, point(-width, -46.0), width, 46.0, radius: 14.0)
 }

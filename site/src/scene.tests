@@ -29,9 +29,10 @@ test "the swing is drawn at the angle that her words have left it" {
 
 const hair_color = TestColor { r: 58, g: 36, b: 32, a: 255 }
 
-// Whether her hair is this far in front of the ropes, at the height of her head.
+// Whether her hair is this far in front of the ropes, at the height of her head. It tries several
+// pixels, since those where two shapes meet are blended.
 fn has_head_at(tab: BrowserTab, ahead: F64) -> Bool {
-  [-125.0, -132.0, -139.0].any(y => color(tab, ahead, y) == hair_color)
+  10.any_below(step => color(tab, ahead, -124.0 - 2.0 * F64(step)) == hair_color)
 }
 
 test "she leans back on a vowel and forward on a consonant" {

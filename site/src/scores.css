@@ -1,5 +1,6 @@
-.stars { color: #d6c9ae; font-size: 0.8rem; line-height: 1; white-space: nowrap }
-.earned { color: #d98e04 }
+.stars { color: #a99f8b; font-size: 0.85rem; line-height: 1; white-space: nowrap }
+#chosen-playground { scroll-margin: 120px 50px 30px }
+.earned { color: #eba10e }
 
 .result { display: flex; flex-direction: column; gap: 10px; margin-block: auto; text-align: center }
 .result .stars { font-size: 3.2rem }
@@ -7,6 +8,7 @@
 .result .earned:nth-child(2) { animation-delay: 0.2s }
 .result .earned:nth-child(3) { animation-delay: 0.4s }
 .result button { min-height: 42px }
+.result button:not(.primary) { border: 1px solid var(--rule); background: white }
 
 h3 { font: 700 1.7rem var(--font-heading) }
 dl { display: flex; justify-content: space-around; margin: 6px 0; padding: 12px 0; border-block: 1px solid var(--rule) }

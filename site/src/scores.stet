@@ -7,6 +7,14 @@ import ./playgrounds { Place }
 import ./progress { stars }
 
 pub view PlaygroundTabs() {
+  // On a phone, the row is wider than the screen.
+  task reveal_choice {
+    restart on game.place
+
+    await next_draw()
+    Window.scroll_into_view("chosen-playground")
+  }
+
   <tabs.Tabs
     id="playgrounds"
     class="places"
@@ -23,13 +31,19 @@ view TabLabel(place: Place) {
   live playground = playgrounds.at(place)
   live earned = game.scores[Int(place)].map(fewest => stars(fewest, @playground.par())) else 0
 
-  <span class="name">{@playground.title}</span>
+  <span id={if place == game.place { "chosen-playground" } else { none }}>
+    {@playground.title}
+  </span>
   <Stars earned={@earned}/>
 }
 
 view Stars(earned: Int) {
   <span class="stars" role="img" aria-label="{earned} of 3 stars">
-    for at in 0..3 { <span class.earned={at < earned}>"★"</span> }
+    for at in 0..3 {
+      <span class.earned={at < earned}>
+        if at < earned { "★" } else { "☆" }
+      </span>
+    }
   </span>
 }
 

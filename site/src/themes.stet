@@ -16,6 +16,7 @@ pub data Theme {
   leaves: [Text; 3],
   // Without a frame, the swing hangs from a tree.
   frame: Text? = none,
+  rope: Text = "#5d4a3a",
   weather: Weather = :clear,
 }
 
@@ -115,6 +116,7 @@ pub fn theme_of(place: Place) -> Theme {
       soil: "#3a5a6e",
       bark: "#3b2f45",
       leaves: ["#14344a", "#1d4a5c", "#2a646e"],
+      rope: "#d8c9a8",
       weather: :fireflies,
     }
   }
