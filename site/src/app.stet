@@ -3,6 +3,7 @@ import ./chart { Chart }
 import ./finder { Finder }
 import ./game
 import ./goals { Goals }
+import ./help { Advice, HelpButton }
 import ./queue { Queue }
 import ./scene { Scene }
 import ./scores { PlaygroundTabs, Result }
@@ -18,6 +19,7 @@ view Page() {
         <b class="back">"Vowels lean back."</b> " "
         <b class="forward">"Consonants lean forward."</b>
       </p>
+      <HelpButton/>
     </header>
     <PlaygroundTabs/>
     <tabs.Panel id="playgrounds" class="playground">
@@ -38,7 +40,7 @@ view Desk() {
     if game.has_stepped_off {
       <Result/>
     } else {
-      <p class="advice">{game.playground.advice}</p>
+      <Advice key={game.place}/>
       <Finder/>
     }
   </section>

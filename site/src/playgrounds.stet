@@ -19,6 +19,13 @@ pub data Playground {
 
 pub fn Playground.par(self) -> Int { @solution.size }
 
+// The solution as far as the player has followed it, and one word more.
+pub fn Playground.hint(self, queued: [Text]) -> List<Text> {
+  var count = 1
+  while count < @par() and queued.get(count - 1) == @solution[count - 1] { count += 1 }
+  @solution[..count]
+}
+
 pub fn at(place: Place) -> Playground { all[Int(place)] }
 
 pub fn Place.next(self) -> Place? { Place.all.get(Int(self) + 1) }

@@ -32,3 +32,10 @@ test "a word that the advice recommends helps on every beat" {
 }
 
 expect Place.garden.next() == :school and Place.midnight.next() is none
+
+test "a hint goes one word past where the player left the solution" {
+  school = at(:school)
+  expect school.hint([]) == ["FANTASTIC"] and school.hint(["PENCIL", "SPAGHETTI"]) == ["FANTASTIC"]
+  expect school.hint(["FANTASTIC", "PENCIL"]) == ["FANTASTIC", "SPAGHETTI"]
+  expect school.hint(school.solution) == school.solution
+}

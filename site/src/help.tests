@@ -1,0 +1,30 @@
+import test_tabs { css, role }
+import ./helpers { enter, open_game }
+
+with test_tabs
+
+test "a hint gives away one word at a time" {
+  tab = open_game()
+  tab.click("Hint")
+  expect tab.texts(css(".advice p")) == ["One way to make par begins BANANA."]
+  enter(tab, "banana")
+  expect tab.has_text(css(".advice p"), "A short swing")
+  tab.click("Hint")
+  expect tab.texts(css(".advice p")) == ["One way to make par begins BANANA, ANIMAL."]
+}
+
+test "a hint in one playground doesn't give away the next" {
+  tab = open_game()
+  tab.click("Hint")
+  tab.click(css("[role=tab]", showing: "School Yard"))
+  expect tab.has_text(css(".advice p"), "This one waltzes.")
+}
+
+test "the instructions open and close, and keys pressed in them don't reach the field" {
+  tab = open_game()
+  tab.click("Help")
+  expect tab.is_visible(role(:dialog, "How to play"))
+  tab.press("a")
+  tab.press("escape")
+  expect not tab.is_visible(role(:dialog, "How to play")) and tab.value("Next word") == ""
+}
