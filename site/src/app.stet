@@ -7,6 +7,7 @@ import ./help { Advice, HelpButton }
 import ./queue { Queue }
 import ./scene { Scene }
 import ./scores { PlaygroundTabs, Result }
+import ./sound { SoundButton }
 import ./words
 
 task begin { finder.offer_field() }
@@ -19,6 +20,7 @@ view Page() {
         <b class="back">"Vowels lean back."</b> " "
         <b class="forward">"Consonants lean forward."</b>
       </p>
+      <SoundButton/>
       <HelpButton/>
     </header>
     <PlaygroundTabs/>

@@ -96,3 +96,11 @@ test "the page fits a small phone, even with a long word in the queue" {
   expect not tab.overflows_horizontally(css(".queue"))
     and not tab.overflows_horizontally(css(".desk"))
 }
+
+test "the sound stays off once it has been turned off" {
+  tab = open_game()
+  expect tab.attribute("Sound", "aria-pressed") == "true"
+  tab.click("Sound")
+  tab.reload()
+  expect tab.attribute("Sound", "aria-pressed") == "false"
+}
