@@ -1,4 +1,5 @@
 import widgets/tabs
+import widgets/toasts
 import ./chart { Chart }
 import ./finder { Finder }
 import ./game
@@ -33,6 +34,7 @@ view Page() {
       <Desk/>
       <Queue/>
     </tabs.Panel>
+    <toasts.ToastList/>
   </main>
 }
 

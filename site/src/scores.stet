@@ -1,6 +1,7 @@
 // The row of playgrounds with their stars, and the card that ends a ride.
 import icons { Icon }
 import widgets/tabs
+import widgets/toasts
 import ./finder
 import ./game
 import ./playgrounds { Place }
@@ -70,6 +71,7 @@ pub view Result() {
     }
     <button on.click={try_again()}><Icon name={icons.rotate_ccw}/>"Try again"</button>
     <button on.click={game.watch_again()}><Icon name={icons.play}/>"Watch again"</button>
+    <button on.click={await copy_result()}><Icon name={icons.copy_icon}/>"Copy result"</button>
   </div>
 }
 
@@ -81,6 +83,22 @@ fn go_on(next: Place) {
 fn try_again() {
   game.start_over()
   finder.offer_field()
+}
+
+// This shows the marks and not the words, so that it doesn't spoil the playground for a friend.
+fn copy_result() {
+  (count, par) = (game.current.turns.size, game.playground.par())
+  var lines =
+    ["Pumping the Swing: {game.playground.title} in {count.with_noun("word")}, par {par}"].list()
+  for turn in game.current.turns {
+    lines.push(turn.beats.map(beat => if beat.mark == :helps { "🟩" } else { "🟥" }).join(""))
+  }
+
+  if await Clipboard.write(lines.join("\n")) {
+    toasts.show("Copied, without giving away your words.", kind: :success)
+  } else {
+    toasts.show("This browser wouldn't copy it.", kind: :error)
+  }
 }
 
 fn verdict(count: Int, par: Int) -> Text {

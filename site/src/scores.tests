@@ -95,3 +95,12 @@ test "two windows that finish at once keep both scores" {
   one.reload()
   expect one.texts(css(".desk h2")) == ["Village Green"]
 }
+
+test "a result is copied as marks, with a line for each word" {
+  tab = open_game()
+  play(tab, "moon banana opera")
+  tab.click("Copy result")
+  expect tab.copied()
+    == "Pumping the Swing: Back Garden in 3 words, par 2\n🟩🟩🟥🟥\n🟩🟩🟩🟩🟩🟩\n🟩🟩🟩🟩🟩"
+  expect tab.is_visible("Copied, without giving away your words.")
+}
