@@ -101,14 +101,14 @@ fn draw_landmark(pen: Pen, place: Place, theme: Theme, outlook: Outlook) {
       draw_water(pen, "#3fa7cf", 66.0, outlook)
       draw_tower(pen, point(-300.0, horizon), "#fffaf0", "#e8604f", "#35566b")
     }
-    :orchard => draw_copse(pen, foot => {
+    :orchard => draw_copse(foot => {
       line(pen, "#a9794c", 5.0, [foot, foot.moved(0.0, -30.0)])
       disc(pen, "#dd9450", foot.moved(0.0, -44.0), 23.0)
     })
     :river => draw_water(pen, "#b3a5d6", 30.0, outlook)
-    :hill => draw_copse(pen, foot => draw_fir(pen, "#9db8c2", foot))
+    :hill => draw_copse(foot => draw_fir(pen, "#9db8c2", foot))
     :midnight => {
-      draw_copse(pen, foot => draw_fir(pen, "#1f2754", foot))
+      draw_copse(foot => draw_fir(pen, "#1f2754", foot))
       draw_house(pen, point(-260.0, horizon), 2, "#2f3568", "#1a1f48", glass: theme.sun)
     }
   }
@@ -163,7 +163,7 @@ fn draw_water(pen: Pen, color: Str, depth: F64, outlook: Outlook) {
   }
 }
 
-fn draw_copse(pen: Pen, draw_tree: fn(Point)) {
+fn draw_copse(draw_tree: fn(Point)) {
   for at in -6..=6 {
     draw_tree(point(F64(at) * 95.0 + 40.0 * scatter(at, 10), horizon + 12.0 * scatter(at, 11)))
   }

@@ -1,5 +1,5 @@
 // What a playground asks of her, and how each beat brings her nearer to that or further from it.
-import ./rhythm { Lean, rhythm_of }
+import ./rhythm { Lean, lean_of, rhythm_of }
 import ./swing { Motion, Swing, Tenths, at_rest }
 
 // She has to swing forward as far as `branch`, and then get her height down to `step_off`.
@@ -60,6 +60,10 @@ pub fn Course.follow(self, from: Position, leans: [Lean]) -> List<Beat> {
 
 pub fn Course.perform(self, from: Position, word: Str) -> List<Beat> {
   claim result.size == word.size
+  claim every at in 0..word.size {
+    result[at] == @beat(if at == 0 { from } else { result[at - 1].after }, lean_of(word[at]))
+  }
+
   claim if from.aim == :climb and end_of(result, from).aim == :slow_down {
     any beat in result { beat.peak >= @branch }
   }

@@ -33,6 +33,8 @@ pub fn Performance.advance(edit self, ms: Size) {
 // Queueing a word neither hurries nor holds up the letter that she's on.
 pub fn Performance.add(edit self, word: Str) {
   claim @elapsed_ms == old @elapsed_ms
+  claim succeeds == (old @ride.refusal(word) is none)
+  claim if succeeds { @ride.words() == old @ride.words() + [word] }
 
   @ride.add(word)
 }

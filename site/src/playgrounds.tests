@@ -14,8 +14,18 @@ fn finishes(place: Place, queued: Str) -> Bool {
   ride_of(at(place).course, spaced(queued))?.is_finished() == true
 }
 
-test "words from the rest of the list can beat par" {
-  expect finishes(:school, "CHIMPANZEE AQUARIUM") and at(:school).par() == 3
+test "words from the rest of the list can beat par in every playground after the first" {
+  for (place, queued) in [
+    (Place.school, "CHIMPANZEE AQUARIUM"),
+    (Place.green, "SWEETHEART SOMERSAULT AEROBICS"),
+    (Place.seaside, "HOUSEKEEPER STREAMLINE ANALOGUE"),
+    (Place.orchard, "MOUNTAINEER HONEYSUCKLE AQUARIUM"),
+    (Place.river, "ALTHOUGH LOUDSPEAKER SCHOOLBOOK SQUEAKS"),
+    (Place.hill, "HEARTSTRINGS BREADFRUIT SIGHTSEEING BEAUTY"),
+    (Place.midnight, "ARCHAEOLOGY BLUEBERRY QUESTIONING QUEUEING ADIEU"),
+  ] {
+    expect finishes(place, queued) and spaced(queued).size < at(place).par()
+  }
 }
 
 test "a word that the advice recommends helps on every beat" {
