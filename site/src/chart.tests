@@ -30,3 +30,23 @@ test "the guide and the forecast follow what's typed" {
   tab.type("Next word", "bananaopera")
   expect tab.name_of(css("#chart")) == "Her swing, beat by beat. She could step off here."
 }
+
+// Whether a row of twelve pixels has this color in it. Thin strokes are blended, which can round
+// each channel by one.
+fn row_has(tab: BrowserTab, color: TestColor, left: F64, y: F64) -> Bool {
+  12.any_below(step => {
+    seen = tab.color_at(css("#chart"), left + F64(step), y)
+    [seen.r - color.r, seen.g - color.g, seen.b - color.b, seen.a - color.a].all(
+      gap => gap.abs() <= 1
+    )
+  })
+}
+
+test "the branch's line is at its angle, and each letter has its own mark under it" {
+  tab = open_game()
+  enter(tab, "pumpkin")
+  wait(100ms)
+  expect row_has(tab, TestColor { r: 138, g: 90, b: 43, a: 255 }, 700.0, 16.0)
+  expect row_has(tab, green, 83.0, 170.0) and not row_has(tab, red, 83.0, 170.0)
+  expect row_has(tab, red, 113.0, 170.0) and not row_has(tab, green, 113.0, 170.0)
+}

@@ -60,3 +60,14 @@ test "the apple hangs on its branch until she reaches it, and goes back if she s
   wait(200ms)
   expect color(tab, 188.0, -158.0) == apple_color
 }
+
+const cross_color = TestColor { r: 200, g: 50, b: 75, a: 255 }
+
+test "her speech balloon has a cross on a letter that hinders" {
+  tab = open_game()
+  enter(tab, "moon")
+
+  // Near the end of N, she's leaning forward and the swing is almost straight down.
+  wait(2350ms)
+  expect 10.any_below(step => color(tab, 4.0 + F64(step), -209.5) == cross_color)
+}
