@@ -10,6 +10,20 @@ fn signs(ride: Ride, count: Int) -> Text {
   guide(ride.course, ride.end(), count).map(beat => Text(words.sign_of(beat.lean))).join("")
 }
 
+// What she does for a player who copies `stride` of the twelve signs, and then looks again. The
+// player stops when there are no signs, or after 80 beats.
+fn followed(course: Course, from: Position, stride: Int) -> List<Beat> {
+  var beats = List<Beat>()
+  while beats.size < 80 {
+    here = end_of(beats, from)
+    leans = guide(course, here, 12).map(beat => beat.lean)
+    if leans.is_empty() { break }
+    beats.append(course.follow(here, leans[..min(leans.size, min(stride, 80 - beats.size))]))
+  }
+
+  beats
+}
+
 test "the guide keeps time up to the branch, and then goes against it until she can step off" {
   expect signs(after(:garden, []), 30) == "><><><" + "<><><"
   expect signs(after(:garden, ["CAT"]), 4) == "<><<"
@@ -26,6 +40,25 @@ test "following the guide finishes every playground, and never goes too high" (p
   beats = guide(course, start, 80)
   expect course.can_step_off(end_of(beats, start))
   expect beats.all(beat => beat.after.motion.height() <= highest)
+}
+
+test "at the Seaside, the signs take her from 7.6° to where she steps off" {
+  ride = after(:seaside, ["CORAL", "PERISCOPE", "PELICAN", "CAROUSEL"])
+  expect ride.end().motion.height() == 76
+  expect describe(ride, signs(ride, 12), "sun hat").contains("Steps off")
+}
+
+test "AIR finishes that ride too, though its first letter hinders" {
+  ride = after(:seaside, ["CORAL", "PERISCOPE", "PELICAN", "CAROUSEL", "AIR"])
+  expect ride.is_finished() and ride.end().motion.height() == 35
+  expect ride.turns[4].beats.map(beat => beat.mark) == [:hinders, :helps, :helps]
+}
+
+test "after LOLLIPOPS, the signs get her off however often the player looks" {
+  ride = after(:seaside, ["LOLLIPOPS"])
+  expect ride.end().motion.height() == 325
+  beats = followed(ride.course, ride.end(), each(1, 5, 12))
+  expect ride.course.can_step_off(end_of(beats, ride.end()))
 }
 
 test "a draft is described by what it would do after the words that are queued" {
