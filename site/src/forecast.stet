@@ -27,6 +27,16 @@ pub fn guide(course: Course, from: Position, count: Int) -> List<Beat> {
   beats
 }
 
+// If there are signs at all, they're the start of a way to step off within 80 beats. A player who
+// has taken any part of that way, and looks again, is shown what comes next on it.
+pub proof fn signs_lead_to_stepping_off(course: Course, from: Position, taken: Size, count: Size) {
+  spec way = guide(course, from, 80)
+  claim if not guide(course, from, count).is_empty() { course.can_step_off(end_of(way, from)) }
+  claim if taken <= way.size {
+    guide(course, end_of(way[..taken], from), count) == way[taken..min(taken + count, way.size)]
+  }
+}
+
 // `draft` is a word, or a search with signs in it.
 pub fn beats_of(ride: Ride, draft: Str) -> List<Beat> {
   ride.course.follow(ride.end(), words.rhythm_sought(draft))

@@ -61,6 +61,23 @@ test "after LOLLIPOPS, the signs get her off however often the player looks" {
   expect ride.course.can_step_off(end_of(beats, ride.end()))
 }
 
+// From rest, and from wherever a first word can leave her.
+fn openings(course: Course) -> Set<Position> {
+  var found = Set.of([start])
+  for word in words.all {
+    if ride_of(course, [word]) is some(ride) { found.add(ride.end()) }
+  }
+
+  found
+}
+
+test "after any first word, following the signs lets her step off" {
+  course = playgrounds.at(each(Place.all)).course
+  for from in openings(course) {
+    expect course.can_step_off(end_of(followed(course, from, 12), from))
+  }
+}
+
 test "a draft is described by what it would do after the words that are queued" {
   expect describe(after(:garden, []), "MOON", "apple") == "2 of 4 would help. Ends at 0°."
   expect describe(after(:garden, []), "ANIMAL", "apple")
