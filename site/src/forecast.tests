@@ -61,6 +61,17 @@ test "after LOLLIPOPS, the signs get her off however often the player looks" {
   expect ride.course.can_step_off(end_of(beats, ride.end()))
 }
 
+test "at the Midnight Oak, the signs take her to the star and down again, and never too high" {
+  ride = after(:midnight, ["QUEUEING", "STREETLIGHT"])
+  expect ride.end().motion.height() == 476 and signs(ride, 12).size == 12
+  expect describe(ride, signs(ride, 12), "star") != "That's too high for her."
+
+  beats = followed(ride.course, ride.end(), each(1, 5, 12))
+  expect beats.any(beat => beat.touches_branch())
+  expect end_of(beats, ride.end()).motion.height() <= 80
+  expect beats.all(beat => beat.after.motion.height() <= 900)
+}
+
 // From rest, and from wherever a first word can leave her.
 fn openings(course: Course) -> Set<Position> {
   var found = Set.of([start])
