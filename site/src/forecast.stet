@@ -19,6 +19,10 @@ fn best_beat(course: Course, from: Position) -> Beat {
 
 // Up to `count` of the best beats in a row. They stop once she could step off.
 pub fn guide(course: Course, from: Position, count: Int) -> List<Beat> {
+  // They're what she would really do with those leans, and none of them takes her too high.
+  claim result == course.follow(from, result.map(beat => beat.lean))
+  claim every beat in result { beat.after.motion.height() <= highest }
+
   var beats = List<Beat>()
   while beats.size < count and not course.can_step_off(end_of(beats, from)) {
     beats.push(best_beat(course, end_of(beats, from)))

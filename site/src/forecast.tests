@@ -82,10 +82,12 @@ fn openings(course: Course) -> Set<Position> {
   found
 }
 
-test "after any first word, following the signs lets her step off" {
+test "after any first word, following the signs lets her step off, and is never too high" {
   course = playgrounds.at(each(Place.all)).course
   for from in openings(course) {
-    expect course.can_step_off(end_of(followed(course, from, 12), from))
+    beats = followed(course, from, 12)
+    expect beats.all(beat => beat.after.motion.height() <= 900)
+    expect course.can_step_off(end_of(beats, from))
   }
 }
 
