@@ -28,6 +28,10 @@ It's written in Stet, whose pages are experimental. It has only been tried in Ch
 - She refuses a word that would take her height past 90°.
 - A word that's taken back can be used again, and each playground starts with every word unused.
 
+## The signs under the chart
+
+The signs are the first twelve beats, at most, of a way to reach the branch and get low enough to step off. The whole way takes no more than 80 beats, and never takes her past 90°. It isn't always the shortest, a sign may be one that hinders, and there may be no listed word that fits it. Following some of the signs doesn't change the rest.
+
 ## The rules, and how they're checked
 
 These are proved:
@@ -39,6 +43,7 @@ These are proved:
 - A letter is marked as helping exactly when it moved her height the way that she needed.
 - A ride has only listed words, and none twice. A word is accepted exactly when it's listed, unused, not too high, and the ride isn't already finished. A refused word leaves the ride as it was.
 - No ride finishes unless she has reached the branch, and is down to the height for stepping off.
+- Whenever the chart gives signs, following them lets her step off within 80 beats, however many the player takes before looking again. No sign takes her past 90°.
 - Recording a ride never makes a best score worse, and a ride that doesn't finish isn't recorded.
 
 The proofs take the swing's arithmetic as given: its motion, its height, and how far forward it gets. They also say nothing of numbers large enough to overflow, which are far beyond any playground's.
@@ -47,7 +52,8 @@ These are only tested:
 
 - The swing's arithmetic agrees with a separate, step-by-step simulation of Newton's law.
 - Every playground can be finished in par with its twelve ideas, and all but the first can be finished under par with other words. Par isn't the least possible.
-- The search, the forecast, the hints and the stars. The chart's guide looks only one beat ahead, and is tested to finish every playground.
+- The search, the forecast, the hints and the stars.
+- That there are signs: in every playground, from rest and after every first word.
 - The page itself: that a beat lasts 600 ms, its controls, its figures, saving, and sample pixels of both canvases.
 
 The notes of the tune are tested, but nobody has listened to them.

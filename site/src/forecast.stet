@@ -1,34 +1,104 @@
 // What a word would do if it came next, and the rhythm that would suit her after it.
 import ./course { Beat, Course, Position, end_of }
-import ./rhythm { Lean }
 import ./ride { Ride, highest }
-import ./swing { degrees }
+import ./swing { Tenths, degrees }
 import ./words
 
-// The lean that does the most for her on the next beat. It looks no further ahead than that.
+// The signs have to get her off the swing within this many beats.
+const longest_way = 80
+
+// Each sign is chosen by trying every rhythm of this many beats. Two are enough to find a way, and
+// four make it a little shorter.
+const foresight = 4
+
+// How a rhythm turns out.
+type Outlook = off(spare_beats: Int) | slowing(height: Tenths) | climbing(height: Tenths) | too_high
+
+fn Outlook.is_better_than(self, other: Outlook) -> Bool { @rank() < other.rank() }
+
+fn Outlook.rank(self) -> (Int, Int) {
+  match self {
+    :off(spare_beats) => (0, -spare_beats)
+    :slowing(height) => (1, height)
+    :climbing(height) => (2, -height)
+    :too_high => (3, 0)
+  }
+}
+
+// The best that can come of this beat, and of `ahead` more.
+fn outlook(course: Course, beat: Beat, ahead: Size) -> Outlook {
+  height = beat.after.motion.height()
+  if height > highest { return :too_high }
+  if course.can_step_off(beat.after) { return :off(ahead) }
+  if ahead == 0 {
+    return if beat.after.aim == :climb { :climbing(height) } else { :slowing(height) }
+  }
+
+  back = outlook(course, course.beat(beat.after, :back), ahead - 1)
+  forward = outlook(course, course.beat(beat.after, :forward), ahead - 1)
+  if back.is_better_than(forward) { back } else { forward }
+}
+
+// This depends on nothing but where she is, so the signs don't change as the player follows them.
 fn best_beat(course: Course, from: Position) -> Beat {
-  claim any lean: Lean { result == course.beat(from, lean) }
-  claim if course.beat(from, :back).mark == :helps { result.mark == :helps }
-  claim if course.beat(from, :forward).mark == :helps { result.mark == :helps }
+  claim result == course.beat(from, result.lean)
 
   (back, forward) = (course.beat(from, :back), course.beat(from, :forward))
-  gain = back.after.motion.height() - forward.after.motion.height()
-  prefers_back = if from.aim == :climb { gain > 0 } else { gain < 0 }
+  ahead = foresight - 1
+  prefers_back = outlook(course, back, ahead).is_better_than(outlook(course, forward, ahead))
   if prefers_back { back } else { forward }
 }
 
-// Up to `count` of the best beats in a row. They stop once she could step off.
-pub fn guide(course: Course, from: Position, count: Int) -> List<Beat> {
-  // They're what she would really do with those leans, and none of them takes her too high.
-  claim result == course.follow(from, result.map(beat => beat.lean))
-  claim every beat in result { beat.after.motion.height() <= highest }
+// Each of these beats is the best one, is safe, and comes while she can't yet step off.
+spec fn keeps_to_best(course: Course, from: Position, beats: [Beat]) -> Bool {
+  every at in 0..beats.size {
+    here = if at == 0 { from } else { beats[at - 1].after }
+    beats[at] == best_beat(course, here)
+      and beats[at].after.motion.height() <= highest
+      and not course.can_step_off(here)
+  }
+}
+
+spec fn is_way_off(course: Course, from: Position, beats: [Beat]) -> Bool {
+  keeps_to_best(course, from, beats)
+    and beats.size <= longest_way
+    and course.can_step_off(end_of(beats, from))
+}
+
+// The best beats in a row, until she could step off. It's none if they would take her too high, or
+// go on for too long.
+fn way_off(course: Course, from: Position) -> List<Beat>? {
+  claim if result is some(way) { is_way_off(course, from, way) }
+  claim every way: List<Beat> {
+    if is_way_off(course, from, way) { result == some(way) }
+  }
 
   var beats = List<Beat>()
-  while beats.size < count and not course.can_step_off(end_of(beats, from)) {
-    beats.push(best_beat(course, end_of(beats, from)))
+  while not course.can_step_off(end_of(beats, from)) {
+    invariant keeps_to_best(course, from, beats) and beats.size <= longest_way
+    invariant every way: List<Beat> {
+      if is_way_off(course, from, way) { beats.size <= way.size and beats == way[..beats.size] }
+    }
+
+    beat = best_beat(course, end_of(beats, from))
+    if beats.size == longest_way or beat.after.motion.height() > highest { return none }
+    beats.push(beat)
   }
 
   beats
+}
+
+// The first `count` beats of a safe way to step off. There are none if no such way was found.
+pub fn guide(course: Course, from: Position, count: Size) -> List<Beat> {
+  // They're what she would really do with those leans, and none of them takes her too high.
+  claim every at in 0..result.size {
+    result[at] == course.beat(if at == 0 { from } else { result[at - 1].after }, result[at].lean)
+  }
+
+  claim every beat in result { beat.after.motion.height() <= highest }
+
+  way = way_off(course, from) else return []
+  way[..min(count, way.size)]
 }
 
 // If there are signs at all, they're the start of a way to step off within 80 beats. A player who
@@ -38,6 +108,13 @@ pub proof fn signs_lead_to_stepping_off(course: Course, from: Position, taken: S
   claim if not guide(course, from, count).is_empty() { course.can_step_off(end_of(way, from)) }
   claim if taken <= way.size {
     guide(course, end_of(way[..taken], from), count) == way[taken..min(taken + count, way.size)]
+  }
+
+  // What's left of a way is itself a way.
+  if way_off(course, from) is some(whole) and taken <= whole.size {
+    prove way == whole
+    prove is_way_off(course, end_of(whole[..taken], from), whole[taken..])
+    prove way_off(course, end_of(whole[..taken], from)) == some(whole[taken..])
   }
 }
 
