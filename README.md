@@ -32,6 +32,8 @@ It's written in Stet, whose pages are experimental. It has only been tried in Ch
 
 The signs are the first twelve beats, at most, of a way to reach the branch and get low enough to step off. The whole way takes no more than 80 beats, and never takes her past 90°. It isn't always the shortest, a sign may be one that hinders, and there may be no listed word that fits it. Following some of the signs doesn't change the rest.
 
+**The limit.** Where the page finds no such way, the chart gives no signs and says "no safe way from here". That happens when she's swinging 89.8° or more, at a moment when either lean would take her past it, as after AFTERNOON, AIRMAIL, CARROTS in the Autumn Orchard. The page looks only four beats ahead for each sign, so it isn't proved to find a way wherever there is one, but no position is known where it misses one.
+
 ## The rules, and how they're checked
 
 These are proved:
@@ -53,7 +55,7 @@ These are only tested:
 - The swing's arithmetic agrees with a separate, step-by-step simulation of Newton's law.
 - Every playground can be finished in par with its twelve ideas, and all but the first can be finished under par with other words. Par isn't the least possible.
 - The search, the forecast, the hints and the stars.
-- That there are signs: in every playground, from rest and after every first word.
+- That there are signs: in every playground, from rest and after every first word, and along random rides wherever either lean is safe.
 - The page itself: that a beat lasts 600 ms, its controls, its figures, saving, and sample pixels of both canvases.
 
 The notes of the tune are tested, but nobody has listened to them.

@@ -11,7 +11,6 @@ import ./prizes
 import ./swing { Tenths, degrees }
 import ./words
 
-const guide_length = 12
 const margin = 14.0
 const wave_top = 10.0
 const letters_height = 50.0
@@ -38,8 +37,7 @@ fn spelled(kind: Kind, word: Str, beats: [Beat]) -> List<Column> {
 }
 
 fn guide_columns() -> List<Column> {
-  from = end_of(game.draft_beats, game.current.end())
-  beats = forecast.guide(game.current.course, from, guide_length)
+  :signs(beats) = game.guidance else return []
   beats.map(beat => Column { kind: :guide, label: words.sign_of(beat.lean), beat })
 }
 
@@ -75,10 +73,12 @@ fn wanted_camera(width: F64, height: F64) -> Camera {
     }
   }
 
+  // The warning that there's no safe way has to be seen whole.
+  spare_columns = if game.guidance == :no_safe_way { 7 } else { 3 }
   focus = if game.draft.is_empty() {
     beats_played() + 12.0
   } else {
-    F64(game.beats.size + max(game.draft.size + 3, 12))
+    F64(game.beats.size + max(game.draft.size + spare_columns, 12))
   }
 
   Camera { first: max(focus - room / usual_step, 0.0), step: usual_step, range, width, height }
@@ -94,12 +94,10 @@ fn Camera.approach(self, wanted: Camera, seconds: F64) -> Camera {
 }
 
 pub view Chart() {
-  live guide =
-    @columns.filter(column => column.kind == :guide).map(column => Text(column.beat.lean.name))
-  live advice = if @guide.is_empty() {
-    "She could step off here."
-  } else {
-    "Best next: {@guide.join(", ")}."
+  live advice: Text = match game.guidance {
+    :signs(beats) => "Best next: {beats.map(beat => Text(beat.lean.name)).join(", ")}."
+    :step_off => "She could step off here."
+    :no_safe_way => "No safe way from here."
   }
 
   <canvas
@@ -202,9 +200,11 @@ fn draw_targets(pen: Pen, camera: Camera) {
 }
 
 fn draw_labels(pen: Pen, camera: Camera) {
-  if @columns.find_where(column => column.kind == :guide) is some(at) {
-    under = point(camera.x(F64(at)) + 3.0, camera.floor() + 40.0)
+  under = point(camera.x(F64(game.beats.size + game.draft.size)) + 3.0, camera.floor() + 40.0)
+  if game.guidance is :signs(_) {
     write(pen, "#756b58", "the rhythm she needs next", under, 11.0, align: :left)
+  } else if game.guidance == :no_safe_way {
+    write(pen, ink.mark_color(:hinders), "no safe way from here", under, 11.0, align: :left)
   }
 
   course = game.current.course

@@ -1,5 +1,5 @@
 import test_tabs { BrowserTab, TestColor, css, wait }
-import ./helpers { enter, open_game }
+import ./helpers { choose, enter, open_game }
 
 with test_tabs
 
@@ -9,6 +9,11 @@ const red = TestColor { r: 200, g: 50, b: 75, a: 255 }
 // In the garden, a beat is 30 pixels wide, and 60 pixels are 40.32°.
 fn wave_color(tab: BrowserTab, beats: F64, degrees: F64) -> TestColor {
   tab.color_at(css("#chart"), 14.0 + 30.0 * beats, 70.0 - degrees * 60.0 / 40.32)
+}
+
+// What a screen reader is told that she should do next.
+fn advice(tab: BrowserTab) -> Text {
+  tab.name_of(css("#chart")).replace("Her swing, beat by beat. ", "")
 }
 
 test "the wave passes through her angles, green where a letter helps and red where it hinders" {
@@ -24,6 +29,8 @@ test "the wave passes through her angles, green where a letter helps and red whe
 
 test "the guide and the forecast follow what's typed" {
   tab = open_game()
+  expect advice(tab)
+    == "Best next: forward, back, forward, back, forward, back, back, forward, back, forward, back."
   tab.type("Next word", "bananaop")
   expect tab.texts(css(".forecast")) == ["8 of 8 would help. Reaches the apple. Ends at 24°."]
   expect tab.name_of(css("#chart")) == "Her swing, beat by beat. Best next: back, forward, back."
@@ -49,4 +56,31 @@ test "the branch's line is at its angle, and each letter has its own mark under 
   expect row_has(tab, TestColor { r: 138, g: 90, b: 43, a: 255 }, 700.0, 16.0)
   expect row_has(tab, green, 83.0, 170.0) and not row_has(tab, red, 83.0, 170.0)
   expect row_has(tab, red, 113.0, 170.0) and not row_has(tab, green, 113.0, 170.0)
+}
+
+test "where there's no safe way, the chart says so in place of the signs" {
+  tab = open_game()
+  choose(tab, "Autumn Orchard")
+  tab.paste("Next word", "afternoon airmail carrots")
+  expect advice(tab) == "No safe way from here."
+  tab.press_in("Next word", "enter")
+  expect advice(tab) == "No safe way from here."
+  expect tab.texts(css(".feedback p"))
+    == ["", "She has no safe way from here, so take back a word."]
+  tab.click("Take back")
+  expect advice(tab).starts_with("Best next: ")
+}
+
+test "the warning is drawn in red after the last letter, with room for it on a small phone" {
+  tab = open_game()
+  choose(tab, "Autumn Orchard")
+  tab.resize(320, 640)
+  tab.paste("Next word", "afternoon airmail carrots")
+  wait(2s)
+
+  // The last letter's column ends 141 pixels from the left, and the chart is 302 wide.
+  expect row_has(tab, red, 144.0, 130.0) and row_has(tab, red, 240.0, 130.0)
+  tab.type("Next word", "carrot")
+  wait(2s)
+  expect not row_has(tab, red, 240.0, 130.0)
 }

@@ -136,6 +136,8 @@ view Feedback() {
     if game.notice.is_empty() {
       if game.current.is_finished() {
         <p>"That will do it. She'll step off when she gets to the end."</p>
+      } else if game.draft.is_empty() and game.guidance == :no_safe_way {
+        <p>"She has no safe way from here, so take back a word."</p>
       } else if game.draft.is_empty() {
         <p class="muted">"Type a word, or copy the signs from the chart to find one that fits."</p>
       } else {

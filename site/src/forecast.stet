@@ -6,6 +6,7 @@ import ./words
 
 // The signs have to get her off the swing within this many beats.
 const longest_way = 80
+const most_signs = 12
 
 // Each sign is chosen by trying every rhythm of this many beats. Two are enough to find a way, and
 // four make it a little shorter.
@@ -89,7 +90,7 @@ fn way_off(course: Course, from: Position) -> List<Beat>? {
 }
 
 // The first `count` beats of a safe way to step off. There are none if no such way was found.
-pub fn guide(course: Course, from: Position, count: Size) -> List<Beat> {
+fn guide(course: Course, from: Position, count: Size) -> List<Beat> {
   // They're what she would really do with those leans, and none of them takes her too high.
   claim every at in 0..result.size {
     result[at] == course.beat(if at == 0 { from } else { result[at - 1].after }, result[at].lean)
@@ -121,6 +122,22 @@ pub proof fn signs_lead_to_stepping_off(course: Course, from: Position, taken: S
 // `draft` is a word, or a search with signs in it.
 pub fn beats_of(ride: Ride, draft: Str) -> List<Beat> {
   ride.course.follow(ride.end(), words.rhythm_sought(draft))
+}
+
+// What the chart shows after the queued words and the draft.
+pub type Guidance = signs(List<Beat>) | step_off | no_safe_way
+
+pub fn guidance(ride: Ride, draft: Str) -> Guidance {
+  spec end = end_of(beats_of(ride, draft), ride.end())
+  claim (result == :step_off) == ride.course.can_step_off(end)
+  claim if result is :signs(beats) {
+    1 <= beats.size <= 12 and beats == guide(ride.course, end, 12)
+  }
+
+  from = end_of(beats_of(ride, draft), ride.end())
+  if ride.course.can_step_off(from) { return :step_off }
+  signs = guide(ride.course, from, most_signs)
+  if signs.is_empty() { :no_safe_way } else { :signs(signs) }
 }
 
 // Says in a sentence or two what the draft would do.

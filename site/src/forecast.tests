@@ -1,5 +1,6 @@
 import ./course { start }
 import ./playgrounds { Place }
+import ./rhythm { Lean }
 import ./ride { ride_of }
 
 fn after(place: Place, queued: [Text]) -> Ride {
@@ -88,6 +89,45 @@ test "after any first word, following the signs lets her step off, and is never 
     beats = followed(course, from, 12)
     expect beats.all(beat => beat.after.motion.height() <= 900)
     expect course.can_step_off(end_of(beats, from))
+  }
+}
+
+test "so near 90° that either lean is too high, there's no safe way" {
+  ride = after(:orchard, ["AFTERNOON", "AIRMAIL", "CARROTS"])
+  expect ride.end().motion.height() == 899
+  expect describe(ride, each("<", ">"), "pear") == "That's too high for her."
+  expect guidance(ride, "") == :no_safe_way
+  expect guidance(after(:orchard, ["AFTERNOON", "AIRMAIL"]), "CARROTS") == :no_safe_way
+}
+
+// Each true is the lean that takes her higher, and each false the other, unless that's too high.
+// Pumping on every beat of the run-up brings her to the limit, where the guide has least room.
+fn wander(course: Course, run_up: Int, pumps: [Bool]) -> List<Position> {
+  var visited: List<Position> = [start], here = start
+  for pumps_now in List.filled(run_up, true) + pumps {
+    choices = Lean.all.map(lean => course.beat(here, lean).after)
+    safe =
+      choices.filter(next => next.motion.height() <= 900).sorted_by(next => next.motion.height())
+    here = (if pumps_now { safe.last() } else { safe.first() }) else break
+    visited.push(here)
+  }
+
+  visited
+}
+
+test "from anywhere, the signs get her off unless both leans are too high" (
+  run_up: u8,
+  pumps: List<Bool>,
+  look: u8,
+) {
+  for place in Place.all {
+    course = playgrounds.at(place).course
+    for from in wander(course, Int(run_up) % 32, pumps) {
+      is_trapped = Lean.all.all(lean => course.beat(from, lean).after.motion.height() > 900)
+      beats = followed(course, from, Int(look) % 12 + 1)
+      expect beats.all(beat => beat.after.motion.height() <= 900)
+      expect if is_trapped { beats.is_empty() } else { course.can_step_off(end_of(beats, from)) }
+    }
   }
 }
 

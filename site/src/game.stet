@@ -49,6 +49,7 @@ pub live position: Position = if @letters_done == 0 {
 // The word that's being tried out, and what it would do.
 pub live draft: Text = if @current.is_finished() { "" } else { @browsed else @search }
 pub live draft_beats = forecast.beats_of(@current, @draft)
+pub live guidance = forecast.guidance(@current, @draft)
 
 task keep_time {
   run while @is_playing

@@ -7,6 +7,8 @@ pub fn open_game() -> BrowserTab {
   tab
 }
 
+pub fn choose(tab: BrowserTab, title: Str) { tab.click(css("[role=tab]", showing: title)) }
+
 pub fn enter(tab: BrowserTab, word: Str) {
   tab.type("Next word", word)
   tab.press_in("Next word", "enter")

@@ -1,5 +1,5 @@
 import test_tabs { BrowserTab, css, open_blank_tab, role, wait }
-import ./helpers { enter, height, open_game, queued, queued_words, wait_beats }
+import ./helpers { choose, enter, height, open_game, queued, queued_words, wait_beats }
 
 with test_tabs
 
@@ -7,8 +7,6 @@ fn play(tab: BrowserTab, words: Str) {
   tab.paste("Next word", "{words} ")
   wait_beats(words.replace(" ", "").size)
 }
-
-fn choose(tab: BrowserTab, title: Str) { tab.click(css("[role=tab]", showing: title)) }
 
 fn garden_stars(tab: BrowserTab) -> Text { tab.name_of(css("[role=tab]:first-child .stars")) }
 
