@@ -1,4 +1,4 @@
-import test_tabs { BrowserTab, TestColor, css, wait }
+import test_tabs { BrowserTab, TestColor, css, role, wait }
 import ./helpers { choose, enter, open_game }
 
 with test_tabs
@@ -83,4 +83,20 @@ test "the warning is drawn in red after the last letter, with room for it on a s
   tab.type("Next word", "carrot")
   wait(2s)
   expect not row_has(tab, red, 240.0, 130.0)
+}
+
+test "there are no signs after what's too high for her, until it's cleared" {
+  tab = open_game()
+  tab.paste("Next word", "banana tomato ")
+  before = advice(tab)
+  expect before.starts_with("Best next: ")
+
+  // BABOON ends low enough, but goes too high on the way.
+  tab.type("Next word", each("baboon", "lemon"))
+  expect tab.texts(css(".forecast")) == ["That's too high for her."]
+  expect advice(tab) == "That's too high for her."
+  tab.click("Clear")
+  expect advice(tab) == before
+  tab.hover(role(:option, "LEMON"))
+  expect advice(tab) == "That's too high for her."
 }
