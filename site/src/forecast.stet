@@ -129,6 +129,10 @@ pub type Guidance = signs(List<Beat>) | step_off | no_safe_way
 
 pub fn guidance(ride: Ride, draft: Str) -> Guidance {
   spec end = end_of(beats_of(ride, draft), ride.end())
+
+  // It never advises going on from a draft that's too high at any point, or stepping off after one.
+  spec is_safe = every beat in beats_of(ride, draft) { beat.after.motion.height() <= highest }
+  claim if result is :signs(_) | :step_off { is_safe }
   claim (result == :step_off) == ride.course.can_step_off(end)
   claim if result is :signs(beats) {
     1 <= beats.size <= 12 and beats == guide(ride.course, end, 12)
