@@ -30,7 +30,7 @@ It's written in Stet, whose pages are experimental. It has only been tried in Ch
 
 ## The signs under the chart
 
-The signs are the first twelve beats, at most, of a way to reach the branch and get low enough to step off. The whole way takes no more than 80 beats, and never takes her past 90°. It isn't always the shortest, a sign may be one that hinders, and there may be no listed word that fits it. Following some of the signs doesn't change the rest.
+The signs are the first twelve beats, at most, of a way to reach the branch and get low enough to step off. The whole way takes no more than 80 beats, and never takes her past 90°. It isn't always the shortest, a sign may be one that hinders, and there may be no listed word that fits it. Following some of the signs doesn't change the rest. If what's typed or tried out is too high for her at any point, there are no signs after it.
 
 **The limit.** Where the page finds no such way, the chart gives no signs and says "no safe way from here". That happens when she's swinging 89.8° or more, at a moment when either lean would take her past it, as after AFTERNOON, AIRMAIL, CARROTS in the Autumn Orchard. The page looks only four beats ahead for each sign, so it isn't proved to find a way wherever there is one, but no position is known where it misses one.
 
@@ -46,6 +46,7 @@ These are proved:
 - A ride has only listed words, and none twice. A word is accepted exactly when it's listed, unused, not too high, and the ride isn't already finished. A refused word leaves the ride as it was.
 - No ride finishes unless she has reached the branch, and is down to the height for stepping off.
 - Whenever the chart gives signs, following them lets her step off within 80 beats, however many the player takes before looking again. No sign takes her past 90°.
+- There are no signs after a word or rhythm that's too high. The chart says that she could step off exactly when what's typed is safe, and leaves her low enough after the branch.
 - Recording a ride never makes a best score worse, and a ride that doesn't finish isn't recorded.
 
 The proofs take the swing's arithmetic as given: its motion, its height, and how far forward it gets. They also say nothing of numbers large enough to overflow, which are far beyond any playground's.

@@ -97,6 +97,7 @@ pub view Chart() {
   live advice: Text = match game.guidance {
     :signs(beats) => "Best next: {beats.map(beat => Text(beat.lean.name)).join(", ")}."
     :step_off => "She could step off here."
+    :too_high => "That's too high for her."
     :no_safe_way => "No safe way from here."
   }
 

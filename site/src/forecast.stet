@@ -1,6 +1,6 @@
 // What a word would do if it came next, and the rhythm that would suit her after it.
 import ./course { Beat, Course, Position, end_of }
-import ./ride { Ride, highest }
+import ./ride { Ride, highest, is_too_high }
 import ./swing { Tenths, degrees }
 import ./words
 
@@ -28,10 +28,10 @@ fn Outlook.rank(self) -> (Int, Int) {
 
 // The best that can come of this beat, and of `ahead` more.
 fn outlook(course: Course, beat: Beat, ahead: Size) -> Outlook {
-  height = beat.after.motion.height()
-  if height > highest { return :too_high }
+  if is_too_high(beat) { return :too_high }
   if course.can_step_off(beat.after) { return :off(ahead) }
   if ahead == 0 {
+    height = beat.after.motion.height()
     return if beat.after.aim == :climb { :climbing(height) } else { :slowing(height) }
   }
 
@@ -82,7 +82,7 @@ fn way_off(course: Course, from: Position) -> List<Beat>? {
     }
 
     beat = best_beat(course, end_of(beats, from))
-    if beats.size == longest_way or beat.after.motion.height() > highest { return none }
+    if beats.size == longest_way or is_too_high(beat) { return none }
     beats.push(beat)
   }
 
@@ -125,20 +125,22 @@ pub fn beats_of(ride: Ride, draft: Str) -> List<Beat> {
 }
 
 // What the chart shows after the queued words and the draft.
-pub type Guidance = signs(List<Beat>) | step_off | no_safe_way
+pub type Guidance = signs(List<Beat>) | step_off | too_high | no_safe_way
 
 pub fn guidance(ride: Ride, draft: Str) -> Guidance {
-  spec end = end_of(beats_of(ride, draft), ride.end())
-
   // It never advises going on from a draft that's too high at any point, or stepping off after one.
   spec is_safe = every beat in beats_of(ride, draft) { beat.after.motion.height() <= highest }
-  claim if result is :signs(_) | :step_off { is_safe }
-  claim (result == :step_off) == ride.course.can_step_off(end)
+  claim (result == :too_high) == not is_safe
+
+  spec end = end_of(beats_of(ride, draft), ride.end())
+  claim (result == :step_off) == (is_safe and ride.course.can_step_off(end))
   claim if result is :signs(beats) {
     1 <= beats.size <= 12 and beats == guide(ride.course, end, 12)
   }
 
-  from = end_of(beats_of(ride, draft), ride.end())
+  drafted = beats_of(ride, draft)
+  if drafted.any(is_too_high) { return :too_high }
+  from = end_of(drafted, ride.end())
   if ride.course.can_step_off(from) { return :step_off }
   signs = guide(ride.course, from, most_signs)
   if signs.is_empty() { :no_safe_way } else { :signs(signs) }
@@ -148,7 +150,7 @@ pub fn guidance(ride: Ride, draft: Str) -> Guidance {
 pub fn describe(ride: Ride, draft: Str, prize: Str) -> Text {
   beats = beats_of(ride, draft)
   end = end_of(beats, ride.end())
-  if beats.any(beat => beat.after.motion.height() > highest) { return "That's too high for her." }
+  if beats.any(is_too_high) { return "That's too high for her." }
 
   helping = beats.count(beat => beat.mark == :helps)
   touch = if beats.any(beat => beat.touches_branch()) { "Reaches the {prize}. " } else { "" }

@@ -6,6 +6,8 @@ import ./words
 // Any higher than level with the top of the swing, and the ropes would go slack.
 pub const highest: Tenths = 900
 
+pub fn is_too_high(beat: Beat) -> Bool { beat.after.motion.height() > highest }
+
 pub data Turn { word: Text, beats: List<Beat> }
 
 pub type Refusal = finished | unlisted | repeated | too_high
@@ -56,7 +58,7 @@ pub fn Ride.refusal(self, word: Str) -> Refusal? {
   if not words.is_listed(word) { return :unlisted }
   if @has_used(word) { return :repeated }
   beats = @course.perform(@end(), word)
-  if beats.any(beat => beat.after.motion.height() > highest) { :too_high } else { none }
+  if beats.any(is_too_high) { :too_high } else { none }
 }
 
 pub fn Ride.add(edit self, word: Str) {
