@@ -45,7 +45,7 @@ These are proved:
 - A letter is marked as helping exactly when it moved her height the way that she needed.
 - A ride has only listed words, and none twice. A word is accepted exactly when it's listed, unused, not too high, and the ride isn't already finished. A refused word leaves the ride as it was.
 - No ride finishes unless she has reached the branch, and is down to the height for stepping off.
-- Whenever the chart gives signs, following them lets her step off within 80 beats, however many the player takes before looking again. No sign takes her past 90°.
+- Whenever the chart gives signs, following them lets her step off within 80 beats, however many the player takes before looking again. No sign takes her past 90°, and a word whose rhythm is what's typed and then the signs is never refused as too high.
 - There are no signs after a word or rhythm that's too high. The chart says that she could step off exactly when what's typed is safe, and leaves her low enough after the branch.
 - Recording a ride never makes a best score worse, and a ride that doesn't finish isn't recorded.
 

@@ -46,9 +46,18 @@ pub fn Course.beat(self, before: Position, lean: Lean) -> Beat {
   Beat { lean, before, after, peak, mark }
 }
 
+// These beats are what she would really do with their leans.
+pub spec fn is_performed(course: Course, from: Position, beats: [Beat]) -> Bool {
+  every at in 0..beats.size {
+    beats[at] == course.beat(if at == 0 { from } else { beats[at - 1].after }, beats[at].lean)
+  }
+}
+
 // One beat for each lean, in order, and each begins where the last one ended.
 pub fn Course.follow(self, from: Position, leans: [Lean]) -> List<Beat> {
   claim result.size == leans.size
+  claim is_performed(self, from, result)
+  claim every at in 0..leans.size { result[at].lean == leans[at] }
   claim every at in 0..leans.size {
     result[at] == @beat(if at == 0 { from } else { result[at - 1].after }, leans[at])
   }
@@ -85,4 +94,15 @@ pub proof fn only_the_pattern_matters(course: Course, from: Position, one: Str, 
   require one.size == other.size
   require every at in 0..one.size { "AEIOU".bytes.has(one[at]) == "AEIOU".bytes.has(other[at]) }
   claim course.perform(from, one) == course.perform(from, other)
+}
+
+pub proof fn same_leans_same_beats(course: Course, from: Position, one: [Beat], other: [Beat]) {
+  require is_performed(course, from, one) and is_performed(course, from, other)
+  require one.size <= other.size
+  require every at in 0..one.size { one[at].lean == other[at].lean }
+  claim every at in 0..one.size { one[at] == other[at] }
+
+  if one.size > 0 {
+    same_leans_same_beats(course, from, one[..one.size - 1], other)
+  }
 }

@@ -1,5 +1,6 @@
 // What a word would do if it came next, and the rhythm that would suit her after it.
-import ./course { Beat, Course, Position, end_of }
+import ./course { Beat, Course, Position, end_of, is_performed, same_leans_same_beats }
+import ./rhythm { lean_of }
 import ./ride { Ride, highest, is_too_high }
 import ./swing { Tenths, degrees }
 import ./words
@@ -91,11 +92,7 @@ fn way_off(course: Course, from: Position) -> List<Beat>? {
 
 // The first `count` beats of a safe way to step off. There are none if no such way was found.
 fn guide(course: Course, from: Position, count: Size) -> List<Beat> {
-  // They're what she would really do with those leans, and none of them takes her too high.
-  claim every at in 0..result.size {
-    result[at] == course.beat(if at == 0 { from } else { result[at - 1].after }, result[at].lean)
-  }
-
+  claim is_performed(course, from, result)
   claim every beat in result { beat.after.motion.height() <= highest }
 
   way = way_off(course, from) else return []
@@ -144,6 +141,27 @@ pub fn guidance(ride: Ride, draft: Str) -> Guidance {
   if ride.course.can_step_off(from) { return :step_off }
   signs = guide(ride.course, from, most_signs)
   if signs.is_empty() { :no_safe_way } else { :signs(signs) }
+}
+
+// She never refuses a word as too high if it has the draft's rhythm, and then that of the signs.
+pub proof fn signs_are_never_refused(ride: Ride, draft: Str, signs: List<Beat>, word: Text) {
+  require guidance(ride, draft) == :signs(signs)
+
+  spec drafted = beats_of(ride, draft)
+  spec advised = drafted + signs
+
+  require word.size <= min(advised.size, Size.max_items())
+  require every at in 0..word.size { lean_of(word[at]) == advised[at].lean }
+
+  claim ride.refusal(word) != :too_high
+
+  prove is_performed(ride.course, ride.end(), drafted)
+  prove is_performed(ride.course, end_of(drafted, ride.end()), signs)
+  prove is_performed(ride.course, ride.end(), advised)
+  prove every beat in advised { beat.after.motion.height() <= highest }
+  if ride.course.perform(ride.end(), word) returns beats {
+    same_leans_same_beats(ride.course, ride.end(), beats, advised)
+  }
 }
 
 // Says in a sentence or two what the draft would do.
