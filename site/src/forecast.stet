@@ -77,7 +77,6 @@ fn way_off(course: Course, from: Position) -> List<Beat>? {
 
   var beats = List<Beat>()
   while not course.can_step_off(end_of(beats, from)) {
-    invariant keeps_to_best(course, from, beats) and beats.size <= longest_way
     invariant every way: List<Beat> {
       if is_way_off(course, from, way) { beats.size <= way.size and beats == way[..beats.size] }
     }
@@ -155,10 +154,7 @@ pub proof fn signs_are_never_refused(ride: Ride, draft: Str, signs: List<Beat>, 
 
   claim ride.refusal(word) != :too_high
 
-  prove is_performed(ride.course, ride.end(), drafted)
-  prove is_performed(ride.course, end_of(drafted, ride.end()), signs)
   prove is_performed(ride.course, ride.end(), advised)
-  prove every beat in advised { beat.after.motion.height() <= highest }
   if ride.course.perform(ride.end(), word) returns beats {
     same_leans_same_beats(ride.course, ride.end(), beats, advised)
   }
