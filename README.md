@@ -57,6 +57,7 @@ These are only tested:
 - Every playground can be finished in par with its twelve ideas, and all but the first can be finished under par with other words. Par isn't the least possible.
 - The search, the forecast, the hints and the stars.
 - That there are signs: in every playground, from rest and after every first word, and along random rides wherever either lean is safe.
+- That the signs stop as soon as she could step off.
 - The page itself: that a beat lasts 600 ms, its controls, its figures, saving, and sample pixels of both canvases.
 
 The notes of the tune are tested, but nobody has listened to them.

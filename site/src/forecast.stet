@@ -9,8 +9,8 @@ import ./words
 const longest_way = 80
 const most_signs = 12
 
-// Each sign is chosen by trying every rhythm of this many beats. Two are enough to find a way, and
-// four make it a little shorter.
+// Each sign is chosen by trying every rhythm of this many beats. Looking only one ahead can go
+// round in circles, and each beat more doubles the work of a keystroke.
 const foresight = 4
 
 // How a rhythm turns out.
@@ -133,6 +133,8 @@ pub fn guidance(ride: Ride, draft: Str) -> Guidance {
   claim if result is :signs(beats) {
     1 <= beats.size <= 12 and beats == guide(ride.course, end, 12)
   }
+
+  claim if result == :no_safe_way { guide(ride.course, end, 12).is_empty() }
 
   drafted = beats_of(ride, draft)
   if drafted.any(is_too_high) { return :too_high }
