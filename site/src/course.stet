@@ -38,6 +38,7 @@ pub fn Course.beat(self, before: Position, lean: Lean) -> Beat {
   // Only getting to the branch ends the climb, and nothing starts it again.
   claim result.peak == @swing.peak_during(before.motion, lean)
   claim (result.after.aim == :slow_down) == (before.aim == :slow_down or result.peak >= @branch)
+  claim result.touches_branch() == (before.aim == :climb and result.peak >= @branch)
 
   motion = @swing.after_beat(before.motion, lean)
   peak = @swing.peak_during(before.motion, lean)
@@ -75,6 +76,11 @@ pub fn Course.perform(self, from: Position, word: Str) -> List<Beat> {
 
   claim if from.aim == :climb and end_of(result, from).aim == :slow_down {
     any beat in result { beat.peak >= @branch }
+  }
+
+  claim if from.aim == :slow_down { end_of(result, from).aim == :slow_down }
+  claim every beat in result {
+    if beat.peak >= @branch { end_of(result, from).aim == :slow_down }
   }
 
   @follow(from, rhythm_of(word))

@@ -6,7 +6,12 @@ import ./words
 // Any higher than level with the top of the swing, and the ropes would go slack.
 pub const highest: Tenths = 900
 
-pub fn is_too_high(beat: Beat) -> Bool { beat.after.motion.height() > highest }
+pub fn is_too_high(beat: Beat) -> Bool {
+  // The other claims say `highest`, so this one ties that to the 90° that the player is told.
+  claim result == (beat.after.motion.height() > 900)
+
+  beat.after.motion.height() > highest
+}
 
 pub data Turn { word: Text, beats: List<Beat> }
 
@@ -32,6 +37,12 @@ pub type Ride { pub readonly course: Course, pub readonly turns: List<Turn> }
       }
     }
   }
+  // And once she has got there, she's slowing down for good.
+  claim every at in 0..@turns.size {
+    was_slowing = position_after(@turns, at).aim == :slow_down
+    reaches = any beat in @turns[at].beats { beat.peak >= @course.branch }
+    if was_slowing or reaches { position_after(@turns, at + 1).aim == :slow_down }
+  }
   // She steps off at the end of the first word that lets her.
   claim every at in 0..@turns.size { not @course.can_step_off(position_after(@turns, at)) }
 
@@ -54,6 +65,17 @@ pub fn Ride.has_used(self, word: Str) -> Bool { @turns.any(turn => turn.word == 
 
 // Why she wouldn't perform this word next, if she wouldn't.
 pub fn Ride.refusal(self, word: Str) -> Refusal? {
+  // The reason that the player is given is true.
+  claim if result == :finished { @is_finished() }
+  claim if result == :unlisted { not words.all.has(word) }
+  claim if result == :repeated {
+    any turn in @turns { turn.word == word }
+  }
+
+  claim if result == :too_high {
+    any beat in @course.perform(@end(), word) { beat.after.motion.height() > 900 }
+  }
+
   if @is_finished() { return :finished }
   if not words.is_listed(word) { return :unlisted }
   if @has_used(word) { return :repeated }
@@ -75,6 +97,7 @@ pub fn Ride.add(edit self, word: Str) {
   claim identical(@course, was.course) and @turns[..was.turns.size] == was.turns
 
   if @refusal(word) is some(refusal) { fail refusal }
+  proof words.listed_words_are_capitals(word)
   @turns.push(Turn { word, beats: @course.perform(@end(), word) })
 }
 
@@ -103,4 +126,28 @@ pub proof fn finishing_is_earned(ride: Ride) {
   claim any turn in ride.turns {
     any beat in turn.beats { beat.peak >= ride.course.branch }
   }
+}
+
+// Nor is anybody kept on the swing: once she has got to the branch, on any beat of any word, the
+// first word that leaves her low enough is the last, and finishes the ride.
+pub proof fn finishing_is_granted(ride: Ride, reached_in: Size, reached_on: Size, low_after: Size) {
+  require reached_in <= low_after < ride.turns.size
+  require reached_on < ride.turns[reached_in].beats.size
+  require ride.turns[reached_in].beats[reached_on].peak >= ride.course.branch
+  require ride.turns[low_after].beats.last() is some(last)
+    and last.after.motion.height() <= ride.course.step_off
+
+  claim low_after == ride.turns.size - 1 and ride.is_finished()
+
+  prove position_after(ride.turns, reached_in + 1).aim == :slow_down
+
+  slows_down_for_good(ride, reached_in + 1, low_after + 1)
+}
+
+proof fn slows_down_for_good(ride: Ride, earlier: Size, later: Size) {
+  require earlier <= later <= ride.turns.size
+  require position_after(ride.turns, earlier).aim == :slow_down
+  claim position_after(ride.turns, later).aim == :slow_down
+
+  if earlier < later { slows_down_for_good(ride, earlier, later - 1) }
 }

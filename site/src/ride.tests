@@ -19,6 +19,13 @@ test "she steps off only at the end of a word" {
   expect ride.end().motion.height() == 180 and not ride.is_finished()
 }
 
+test "she finishes on the word that reaches the branch, if that word also slows her enough" {
+  // CAT leaves her at 18°, OTTER touches 24° on its first letter, and its last leaves her at 12°.
+  low_branch = Course { ..short, branch: 240, step_off: 120 }
+  expect ride_of(low_branch, ["CAT", "OTTER"])?.is_finished() == true
+  expect ride_of(Course { ..low_branch, step_off: 119 }, ["CAT", "OTTER"])?.is_finished() == false
+}
+
 test "a word has to be in the list, and can't be repeated" {
   var ride = after(["BANANA", "MOON"])
   expect ride.add("BANANAN") fails Refusal.unlisted

@@ -8,6 +8,21 @@ pub const longest = 12
 
 pub fn is_listed(word: Str) -> Bool { all.has(word) }
 
+// The build checks the list, since it's too long for a proof to read.
+const is_all_capitals: Bool = are_capitals(all)
+
+fn are_capitals(list: [Text]) -> Bool {
+  list.all(word => word.size > 0 and word.bytes.all(letter => letter is 'A'..='Z'))
+}
+
+pub proof fn listed_words_are_capitals(word: Str) {
+  require is_listed(word)
+  claim word.size > 0
+  claim every at in 0..word.size { word[at] is 'A'..='Z' }
+
+  prove are_capitals(all)
+}
+
 // A search is the start of a word, in which these signs stand for any vowel and any consonant. She
 // faces right, so they point the way that she leans.
 pub table sign_of(lean: Lean) -> Str {
