@@ -1,18 +1,29 @@
 // The player's best ride in each playground.
 import json { Json }
 import ./playgrounds { Place }
-import ./ride { ride_of }
+import ./ride { Ride, is_made_of, ride_of }
 
 // The words are saved, and not their count, so that a score is only believed if it still works.
 pub data Progress { best: Map<Text, List<Text>> = Map() }
 Progress is Json
 
 fn finishes(place: Place, words: [Text]) -> Bool {
+  // The words of every ride that finishes in this playground count, and no others do.
+  spec course = playgrounds.at(place).course
+  claim result == any ride: Ride { is_made_of(ride, course, words) and ride.is_finished() }
+
   ride_of(playgrounds.at(place).course, words)?.is_finished() else false
 }
 
 // The fewest words that the player has finished this playground with.
 pub fn Progress.fewest(self, place: Place) -> Int? {
+  claim result
+    == if @best.get(place.name) is some(kept) and finishes(place, kept) {
+      some(kept.size)
+    } else {
+      none
+    }
+
   words = try @best.get(place.name)
   if finishes(place, words) { words.size } else { none }
 }
@@ -32,5 +43,8 @@ pub fn Progress.record(edit self, place: Place, words: List<Text>) {
 }
 
 pub fn stars(words: Int, par: Int) -> Int {
+  claim 1 <= result <= 3
+  claim (result == 3) == (words <= par) and (result == 1) == (words - par > 2)
+
   if words <= par { 3 } else if words <= par + 2 { 2 } else { 1 }
 }

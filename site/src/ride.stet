@@ -46,7 +46,11 @@ pub type Ride { pub readonly course: Course, pub readonly turns: List<Turn> }
   // She steps off at the end of the first word that lets her.
   claim every at in 0..@turns.size { not @course.can_step_off(position_after(@turns, at)) }
 
-pub fn Ride.new(take course: Course) -> Ride { Ride { course, turns: [] } }
+pub fn Ride.new(take course: Course) -> Ride {
+  claim identical(result.course, course) and result.turns.is_empty()
+
+  Ride { course, turns: [] }
+}
 
 // Where she is after the first `count` words.
 fn position_after(turns: [Turn], count: Int) -> Position {
@@ -57,7 +61,12 @@ pub fn Ride.end(self) -> Position { position_after(@turns, @turns.size) }
 
 pub fn Ride.is_finished(self) -> Bool { @course.can_step_off(@end()) }
 
-pub fn Ride.words(self) -> List<Text> { @turns.map(turn => turn.word) }
+pub fn Ride.words(self) -> List<Text> {
+  claim result.size == @turns.size
+  claim every at in 0..@turns.size { result[at] == @turns[at].word }
+
+  @turns.map(turn => turn.word)
+}
 
 pub fn Ride.beats(self) -> List<Beat> { @turns.flat_map(turn => turn.beats) }
 
@@ -109,10 +118,29 @@ pub fn Ride.keep_first(edit self, count: Size) {
   @turns.truncate(count)
 }
 
+pub spec fn is_made_of(ride: Ride, course: Course, queued: [Text]) -> Bool {
+  identical(ride.course, course)
+    and ride.turns.size == queued.size
+    and every at in 0..queued.size { ride.turns[at].word == queued[at] }
+}
+
 // The ride that these words make, or none if she'd refuse one of them.
 pub fn ride_of(course: Course, queued: [Text]) -> Ride? {
+  claim if result is some(made) { is_made_of(made, course, queued) }
+
+  // Whatever ride was played, its words make that same ride again. Saved scores rest on this.
+  claim every played: Ride {
+    if is_made_of(played, course, queued) { result is some(made) and made.turns == played.turns }
+  }
+
   var ride = Ride(course)
-  for word in queued {
+  for at, word in queued {
+    invariant identical(ride.course, course) and ride.turns.size == at
+    invariant every done in 0..at { ride.turns[done].word == queued[done] }
+    invariant every played: Ride {
+      if is_made_of(played, course, queued) { ride.turns == played.turns[..at] }
+    }
+
     ride.add(word) catch _ { return none }
   }
 

@@ -8,9 +8,6 @@ pub const longest = 12
 
 pub fn is_listed(word: Str) -> Bool { all.has(word) }
 
-// The build checks the list, since it's too long for a proof to read.
-const is_all_capitals: Bool = are_capitals(all)
-
 fn are_capitals(list: [Text]) -> Bool {
   list.all(word => word.size > 0 and word.bytes.all(letter => letter is 'A'..='Z'))
 }
@@ -20,6 +17,7 @@ pub proof fn listed_words_are_capitals(word: Str) {
   claim word.size > 0
   claim every at in 0..word.size { word[at] is 'A'..='Z' }
 
+  // The list is a constant, so the prover can just run this.
   prove are_capitals(all)
 }
 
