@@ -11,14 +11,33 @@ pub type Performance { pub readonly ride: Ride, pub readonly elapsed_ms: Int }
 fn letters_in(turns: [Turn]) -> Int { turns.sum(turn => turn.word.size) }
 
 pub fn Performance.new(take course: Course) -> Performance {
+  claim identical(result.ride.course, course) and result.ride.turns.is_empty()
+
   Performance { ride: Ride(course), elapsed_ms: 0 }
 }
 
-pub fn Performance.letters_done(self) -> Int { @elapsed_ms / beat_ms }
+pub fn Performance.letters_done(self) -> Int {
+  claim result * 600 <= @elapsed_ms < (result + 1) * 600
 
-pub fn Performance.is_playing(self) -> Bool { @letters_done() < letters_in(@ride.turns) }
+  @elapsed_ms / beat_ms
+}
 
-pub fn Performance.has_stepped_off(self) -> Bool { @ride.is_finished() and not @is_playing() }
+// When the first `count` words are over.
+spec fn ms_after(ride: Ride, count: Int) -> Int {
+  ride.turns[..count].sum(turn => turn.word.size) * beat_ms
+}
+
+pub fn Performance.is_playing(self) -> Bool {
+  claim result == (@elapsed_ms < ms_after(@ride, @ride.turns.size))
+
+  @letters_done() < letters_in(@ride.turns)
+}
+
+pub fn Performance.has_stepped_off(self) -> Bool {
+  claim result == (@ride.is_finished() and @elapsed_ms == ms_after(@ride, @ride.turns.size))
+
+  @ride.is_finished() and not @is_playing()
+}
 
 pub fn Performance.advance(edit self, ms: Size) {
   claim identical(@ride, old @ride)
@@ -35,27 +54,53 @@ pub fn Performance.add(edit self, word: Str) {
   claim @elapsed_ms == old @elapsed_ms
   claim succeeds == (old @ride.refusal(word) is none)
   claim if succeeds { @ride.words() == old @ride.words() + [word] }
+  claim if fails { identical(self, old self) }
+  claim identical(@ride.course, old @ride.course)
 
   @ride.add(word)
 }
 
 // If she had got beyond the words that are kept, she goes back to the end of them.
 pub fn Performance.keep_first(edit self, count: Size) {
+  claim identical(@ride.course, old @ride.course)
+  claim @ride.turns == (old @ride.turns)[..min(count, old @ride.turns.size)]
   claim @elapsed_ms == min(old @elapsed_ms, letters_in(@ride.turns) * beat_ms)
 
   @ride.keep_first(count)
   @elapsed_ms = min(@elapsed_ms, letters_in(@ride.turns) * beat_ms)
 }
 
-pub fn Performance.rewind(edit self) { @elapsed_ms = 0 }
+pub fn Performance.rewind(edit self) {
+  claim identical(@ride, old @ride) and @elapsed_ms == 0
+
+  @elapsed_ms = 0
+}
 
 // The beat that she's on, and how far through it she is, from 0 to 1.
 pub data Instant { letter: Text, beat: Beat, fraction: F64 }
 
 // While she waits for a word, this is the end of her last beat. It's none until she has a word.
 pub fn Performance.now(self) -> Instant? {
+  claim (result is none) == @ride.turns.is_empty()
+
+  // Each letter is shown, with its own beat, from when the one before it ends until a beat later.
+  claim every at, turn in @ride.turns {
+    every index in 0..turn.word.size {
+      into = @elapsed_ms - ms_after(@ride, at) - index * beat_ms
+      is_last = at == @ride.turns.size - 1 and index == turn.word.size - 1
+      if 0 <= into and (into < beat_ms or is_last) {
+        result is some(now)
+          and now.letter == turn.word[index..index + 1]
+          and now.beat == turn.beats[index]
+          and identical(now.fraction, F64(into) / F64(beat_ms))
+      }
+    }
+  }
+
   var left = @elapsed_ms
   for at, turn in @ride.turns {
+    invariant left == @elapsed_ms - ms_after(@ride, at) and left >= 0
+
     if left < turn.word.size * beat_ms or at == @ride.turns.size - 1 {
       index = min(left / beat_ms, turn.word.size - 1)
       fraction = F64(left - index * beat_ms) / F64(beat_ms)

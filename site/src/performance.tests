@@ -31,9 +31,9 @@ test "taking back a word rewinds her only if she had started it" {
   for word in ["CAT", "MOON", "OWL"] { show.add(word) }
   show.advance(2000)
   show.keep_first(2)
-  expect show.elapsed_ms == 2000
+  expect show.elapsed_ms == 2000 and show.ride.words() == ["CAT", "MOON"]
   show.keep_first(1)
-  expect show.elapsed_ms == 1800 and not show.is_playing()
+  expect show.elapsed_ms == 1800 and not show.is_playing() and show.ride.words() == ["CAT"]
 }
 
 test "the picture is given the letter that she's on, and the angle partway through it" {
