@@ -117,7 +117,18 @@ pub proof fn signs_lead_to_stepping_off(course: Course, from: Position, taken: S
 
 // `draft` is a word, or a search with signs in it.
 pub fn beats_of(ride: Ride, draft: Str) -> List<Beat> {
+  claim result.size == draft.size and is_performed(ride.course, ride.end(), result)
+  claim every at in 0..draft.size { (result[at].lean == :back) == "AEIOU<".bytes.has(draft[at]) }
+
   ride.course.follow(ride.end(), words.rhythm_sought(draft))
+}
+
+// What the chart shows for a listed word is just what she does if it's queued.
+pub proof fn forecasts_come_true(ride: Ride, word: Str) {
+  require words.is_listed(word)
+  claim beats_of(ride, word) == ride.course.perform(ride.end(), word)
+
+  words.listed_words_are_capitals(word)
 }
 
 // What the chart shows after the queued words and the draft.

@@ -21,6 +21,12 @@ pub fn Playground.par(self) -> Int { @solution.size }
 
 // The solution as far as the player has followed it, and one word more.
 pub fn Playground.hint(self, queued: [Text]) -> List<Text> {
+  claim 1 <= result.size <= @par() and result == @solution[..result.size]
+
+  // Only its last word can be news to the player, and it is, unless they've queued them all.
+  claim every at in 0..result.size - 1 { queued.get(at) == result[at] }
+  claim result.size == @par() or queued.get(result.size - 1) != result[result.size - 1]
+
   var count = 1
   while count < @par() and queued.get(count - 1) == @solution[count - 1] { count += 1 }
   @solution[..count]

@@ -39,8 +39,14 @@ pub fn tidy(typed: Str) -> Text {
 }
 
 pub fn rhythm_sought(search: Str) -> List<Lean> {
+  claim result.size == search.size
+  claim every at in 0..search.size { (result[at] == :back) == "AEIOU<".bytes.has(search[at]) }
+
   search.bytes.map(letter => if letter == '<' { Lean.back } else { lean_of(letter) })
 }
+
+// A sign that's copied from the chart means the lean that it was written for.
+pub proof fn signs_read_back(lean: Lean) { claim rhythm_sought(sign_of(lean)) == [lean] }
 
 fn stands_for(sought: u8, letter: u8) -> Bool {
   match sought {
@@ -54,7 +60,27 @@ fn fits(word: Str, search: Str) -> Bool {
   word.size >= search.size and search.size.all_below(at => stands_for(search[at], word[at]))
 }
 
+spec fn starts_like(word: Str, search: Str) -> Bool {
+  word.size >= search.size and every at in 0..search.size {
+    is_vowel = "AEIOU".bytes.has(word[at])
+    if search[at] == '<' {
+      is_vowel
+    } else if search[at] == '>' {
+      not is_vowel
+    } else {
+      word[at] == search[at]
+    }
+  }
+}
+
 // The shortest words come first, so a word that's typed in full is always at the top.
 pub fn matching(search: Str) -> List<Text> {
+  claim every word in result { all.has(word) and starts_like(word, search) }
+  claim every word in all {
+    if starts_like(word, search) { result.has(word) }
+  }
+
+  claim every at in 1..result.size { result[at - 1].size <= result[at].size }
+
   all.filter(word => fits(word, search)).sorted_by(word => word.size)
 }
