@@ -49,3 +49,18 @@ test "a hint goes one word past where the player left the solution" {
   expect school.hint(["FANTASTIC", "PENCIL"]) == ["FANTASTIC", "SPAGHETTI"]
   expect school.hint(school.solution) == school.solution
 }
+
+// A best ride is saved as its words, and is only believed while they still finish. So a change to
+// one of these can take away a player's stars, or hand out new ones.
+test "each playground keeps the swing, the goals and the par that saved rides were made for" {
+  expect all.map(playground => (playground.place.name, playground.course, playground.par())) == [
+    ("garden", Course { swing: Swing(2.0, 30), branch: 360, step_off: 60 }, 2),
+    ("school", Course { swing: Swing(3.0, 40), branch: 400, step_off: 60 }, 3),
+    ("green", Course { swing: Swing(4.0, 40), branch: 400, step_off: 60 }, 4),
+    ("seaside", Course { swing: Swing(2.5, 30), branch: 480, step_off: 60 }, 4),
+    ("orchard", Course { swing: Swing(3.5, 42), branch: 540, step_off: 60 }, 4),
+    ("river", Course { swing: Swing(5.0, 50), branch: 600, step_off: 60 }, 5),
+    ("hill", Course { swing: Swing(6.0, 65), branch: 620, step_off: 70 }, 5),
+    ("midnight", Course { swing: Swing(8.0, 85), branch: 660, step_off: 80 }, 6),
+  ]
+}

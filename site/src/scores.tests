@@ -85,6 +85,31 @@ test "saved scores that are damaged or made up are ignored" {
   expect tab.texts(css(".desk h2")) == ["Back Garden"] and garden_stars(tab) == "0 of 3 stars"
 }
 
+// The garden's ride is three over par, the school's is one over, and the rest are at par or under.
+const saved_everywhere = """
+  \{"best": \{
+    "garden": ["MOON", "NOON", "CAT", "EMU", "OPERA"],
+    "school": ["BANANA", "FANTASTIC", "SPAGHETTI", "IMPORTANT"],
+    "green": ["MOONBEAM", "OUTDOORS", "GREEN", "PLAYGROUND"],
+    "seaside": ["HOUSEKEEPER", "STREAMLINE", "ANALOGUE"],
+    "orchard": ["AFTERNOON", "HARVEST", "WHEELBARROW", "GREENHOUSE"],
+    "river": ["SPRINGBOARD", "STEAMBOAT", "OTTER", "EIGHTEEN", "SQUIGGLE"],
+    "hill": ["QUIETLY", "EARTHBOUND", "IGLOO", "SIGHTSEEING", "BEAUTY"],
+    "midnight": ["ARCHAEOLOGY", "BLUEBERRY", "QUESTIONING", "QUEUEING", "ADIEU"]
+  }}
+  """
+
+test "rides that were saved on an earlier visit keep their stars, in every playground" {
+  tab = open_blank_tab()
+  tab.store(:local, "pumping-the-swing", saved_everywhere)
+  tab.visit("/")
+  expect tab.texts(css("[role=tab] .stars"))
+    == ["★☆☆", "★★☆", "★★★", "★★★", "★★★", "★★★", "★★★", "★★★"]
+
+  // With nothing left to finish, the page opens at the first.
+  expect tab.texts(css(".desk h2")) == ["Back Garden"]
+}
+
 test "two windows that finish at once keep both scores" {
   (one, other) = (open_game(), open_game())
   choose(other, "School Yard")

@@ -23,6 +23,21 @@ test "a swing twice as slow likes pairs, and gets nowhere on BANANA" {
   expect heights(long, "BANANANA").max() == 60
 }
 
+// Some rides reach the branch with nothing to spare, so even a change in rounding can void a saved
+// one. These figures are a record of the arithmetic that such rides were made with.
+test "the arithmetic is the same to the last digit" {
+  swing = Swing(3.5, 42)
+  var motion = at_rest, sum_of_heights = 0, sum_of_peaks = 0
+  for lean in rhythm_of("AFTERNOONHARVESTWHEELBARROWGREENHOUSE") {
+    sum_of_peaks += swing.peak_during(motion, lean)
+    motion = swing.after_beat(motion, lean)
+    sum_of_heights += motion.height()
+  }
+
+  expect motion == Motion { angle: -2512, speed: -11005 }
+  expect (sum_of_heights, sum_of_peaks) == (12457, 6334)
+}
+
 // This knows nothing of circles. It follows Newton's law in small steps, in degrees.
 type SlowSwing { angle: F64 = 0.0, speed: F64 = 0.0 }
 

@@ -1,3 +1,5 @@
+import codec
+import sha256
 import ./rhythm { rhythm_of }
 
 test "the list is in order, has no word twice, and has only words that can be typed" {
@@ -6,6 +8,14 @@ test "the list is in order, has no word twice, and has only words that can be ty
     expect word.bytes.all(letter => letter is 'A'..='Z')
     expect tidy(word.lower_ascii()) == word
   }
+}
+
+// Taking a word out voids every saved ride that has it. Adding one is safe, so if that's all that
+// you've done, put the new count and hash here.
+test "the list still has every word that a saved ride may have used" {
+  expect all.size == 3214
+  expect codec.hex(sha256.sha256(all.join(" ")))
+    == "39e25058487162cf3c29791bce29244fad81677a835f41ce4c7ac09837bea741"
 }
 
 expect is_listed("BANANA") and not is_listed("BANAN") and not is_listed("")
