@@ -32,6 +32,9 @@ pub var notice = ""
 
 pub live playground = playgrounds.at(@place)
 
+// The goals and the picture go by the playground, and the swing by the ride, so they have to agree.
+tested claim @show.ride.course == @playground.course
+
 // These change far less often than `show`, which changes on every frame.
 pub live current = @show.ride
 pub live beats = @current.beats()

@@ -56,6 +56,19 @@ test "a ride can be watched again, and then leads on to the next playground" {
   expect tab.texts(css(".result h3")) == ["1 under par!"]
 }
 
+test "the last playground is scored under its own name, and leads on to no other" {
+  tab = open_game()
+  tab.set_frame_rate(2)
+  choose(tab, "Midnight Oak")
+  tab.paste("Next word", "archaeology blueberry questioning queueing adieu ")
+  wait_beats(45)
+  expect tab.is_visible("She got the star and stepped off in 5 words.")
+  expect tab.is_visible("That was the last playground. Most of them can be done in less than par.")
+  expect not tab.is_visible("Next playground")
+  expect tab.stored(:local, "pumping-the-swing")
+    == `{"best":{"midnight":["ARCHAEOLOGY","BLUEBERRY","QUESTIONING","QUEUEING","ADIEU"]}}`
+}
+
 test "each playground keeps its own ride, which waits while the player is away" {
   tab = open_game()
   enter(tab, "banana")
