@@ -58,6 +58,62 @@ test "the branch's line is at its angle, and each letter has its own mark under 
   expect row_has(tab, red, 113.0, 170.0) and not row_has(tab, green, 113.0, 170.0)
 }
 
+// The middle of the tile under this column, while the chart starts at the first beat.
+fn tile_x(column: Int) -> F64 { 29.0 + 30.0 * F64(column) }
+
+fn is_ink(color: TestColor) -> Bool { color.a > 180 and color.r + color.g + color.b < 500 }
+
+// How far it is from the top of the ink to its bottom, on an upright line through a tile.
+fn ink_height(tab: BrowserTab, x: F64) -> Int {
+  inked =
+    List.filled_by(16, row => 140 + row).filter(y => is_ink(tab.color_at(css("#chart"), x, F64(y))))
+  (inked.last() else return 0) - inked[0] + 1
+}
+
+// In any font, a sign is narrow at the end that it points to. Reading stops at the first blank.
+fn drawn_signs(tab: BrowserTab, first_column: Int) -> Text {
+  var signs = ""
+  loop {
+    x = tile_x(first_column + signs.size)
+    (left, right) = (ink_height(tab, x - 3.0), ink_height(tab, x + 2.0))
+    if left == right { return signs }
+    signs.add(if left < right { "<" } else { ">" })
+  }
+}
+
+test "the signs are drawn the way that she has to lean, after what's queued and what's typed" {
+  tab = open_game()
+  wait(100ms)
+  expect drawn_signs(tab, 0) == "><><><<><><"
+  tab.paste("Next word", "cat em")
+  wait(100ms)
+  expect drawn_signs(tab, 5) == "<<><><"
+}
+
+test "a player who copies the drawn signs is helped, and a screen reader is told the same" {
+  tab = open_game()
+  choose(tab, "Midnight Oak")
+  wait(100ms)
+  signs = drawn_signs(tab, 0)
+  spoken = signs.bytes.map(sign => if sign == '<' { "back" } else { "forward" }).join(", ")
+  expect signs.size == 12 and advice(tab) == "Best next: {spoken}."
+  tab.type("Next word", signs)
+  expect tab.texts(css(".forecast")) == ["12 of 12 would help. Ends at 51°."]
+}
+
+test "each tile has its own letter, whether it's queued or typed" {
+  tab = open_game()
+  tab.paste("Next word", "tooth otto")
+  wait(100ms)
+
+  // T has ink in its middle, and O has a hole there.
+  inked = [0, 1, 2, 3, 5, 6, 7, 8].map(column => {
+    [-1.0, 0.0].any(aside => is_ink(tab.color_at(css("#chart"), tile_x(column) + aside, 147.0)))
+  })
+
+  expect inked == [true, false, false, true, false, true, true, false]
+}
+
 test "where there's no safe way, the chart says so in place of the signs" {
   tab = open_game()
   choose(tab, "Autumn Orchard")
