@@ -33,6 +33,12 @@ fn wanted_lean(show: Performance) -> F64 {
 
 // On the beat that gets her to the branch, the prize comes away as her toes arrive.
 fn Acting.has_prize(self, show: Performance) -> Bool {
+  // She never has it before that beat, and always has it once that beat is over.
+  claim if result { show.now() is some(it) and it.beat.after.aim == :slow_down }
+  claim if show.now() is some(it) and it.beat.after.aim == :slow_down {
+    result or (it.beat.before.aim == :climb and it.fraction != 1.0)
+  }
+
   now = show.now() else return false
   if not now.beat.touches_branch() { return now.beat.after.aim == :slow_down }
   has_arrived = @degrees * 10.0 >= F64(show.ride.course.branch - 10)

@@ -61,6 +61,18 @@ test "the apple hangs on its branch until she reaches it, and goes back if she s
   expect color(tab, 188.0, -158.0) == apple_color
 }
 
+test "the apple is still on its branch when she's a few degrees short of it" {
+  tab = open_game()
+  tab.set_frame_rate(20)
+  enter(tab, "banana")
+
+  // She's at 26° with 150 ms of the last beat to go, and gets to 36° at its end.
+  wait(3500ms)
+  expect has_seat_at(tab, 26.0) and color(tab, 188.0, -158.0) == apple_color
+  wait(600ms)
+  expect color(tab, 188.0, -158.0) != apple_color
+}
+
 const cross_color = TestColor { r: 200, g: 50, b: 75, a: 255 }
 
 test "her speech balloon has a cross on a letter that hinders" {
