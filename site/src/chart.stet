@@ -7,6 +7,7 @@ import ./game
 import ./geometry { Point, ease, point }
 import ./ink { Pen, block, disc, faded, line, write }
 import ./performance { beat_ms }
+import ./playgrounds { Playground }
 import ./prizes
 import ./swing { Tenths, degrees }
 import ./words
@@ -210,7 +211,7 @@ fn draw_labels(pen: Pen, camera: Camera) {
 
   course = game.current.course
   right = camera.width - 8.0
-  prize = "{game.playground.prize} {degrees(course.branch)}"
+  (prize, step_off) = goal_labels(game.playground)
   write(
     pen,
     branch_color,
@@ -219,7 +220,6 @@ fn draw_labels(pen: Pen, camera: Camera) {
     11.0,
     align: :right,
   )
-  step_off = "step off {degrees(course.step_off)}"
   write(
     pen,
     ink.mark_color(:helps),
@@ -228,6 +228,11 @@ fn draw_labels(pen: Pen, camera: Camera) {
     11.0,
     align: :right,
   )
+}
+
+fn goal_labels(playground: Playground) -> (Text, Text) {
+  course = playground.course
+  ("{playground.prize} {degrees(course.branch)}", "step off {degrees(course.step_off)}")
 }
 
 fn level(camera: Camera, angle: Tenths) -> F64 { camera.y(F64(angle) / 10.0) }

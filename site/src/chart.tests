@@ -1,10 +1,11 @@
 import test_tabs { BrowserTab, TestColor, css, role, wait }
-import ./helpers { choose, enter, open_game }
+import ./helpers { choose, enter, open_game, openings, perform }
 
 with test_tabs
 
 const green = TestColor { r: 35, g: 128, b: 63, a: 255 }
 const red = TestColor { r: 200, g: 50, b: 75, a: 255 }
+const rider_color = TestColor { r: 45, g: 42, b: 50, a: 255 }
 
 // In the garden, a beat is 30 pixels wide, and 60 pixels are 40.32°.
 fn wave_color(tab: BrowserTab, beats: F64, degrees: F64) -> TestColor {
@@ -25,6 +26,48 @@ test "the wave passes through her angles, green where a letter helps and red whe
   expect wave_color(tab, 1.5, 3.0) == green and wave_color(tab, 2.5, -3.0) == green
   expect wave_color(tab, 3.5, -3.0) == red and wave_color(tab, 4.5, -3.0) == green
   expect wave_color(tab, 2.0, 12.0) == green and wave_color(tab, 2.0, -12.0) != green
+}
+
+// The top and bottom of the stripe between two rows, where `alpha` is that of a pixel inside it.
+// This looks to the right of the columns, on a dash of the branch's line. The browser draws an edge
+// to about a quarter of a pixel.
+fn edges(tab: BrowserTab, from: Int, to: Int, alpha: F64) -> (F64, F64) {
+  shares = List.filled_by(
+    to - from,
+    row => F64(tab.color_at(css("#chart"), 722.0, F64(from + row)).a) / alpha,
+  )
+  first = shares.find_where(share => share > 0.0) else panic("there's no stripe")
+  last = shares.find_last_where(share => share > 0.0) else first
+  (F64(from + first + 1) - shares[first], F64(from + last) + shares[last])
+}
+
+test "in every playground, the wave and the step-off band are to the scale of the branch's line" {
+  set_time_limit(120s)
+  tab = open_game()
+  for opening in openings {
+    perform(tab, opening)
+    (branch, step_off) = opening.goals
+    (line_top, line_bottom) = edges(tab, 10, 30, 255.0)
+    scale = (70.0 - (line_top + line_bottom) / 2.0) / branch
+
+    // Chromium can shade a block's top edge half a row low.
+    (top, bottom) = edges(tab, 56, 84, 36.0)
+    expect top.is_near(70.0 - step_off * scale, 0.9)
+    expect bottom.is_near(70.0 + step_off * scale, 0.4)
+
+    for at, degrees in opening.halfway {
+      seen = tab.color_at(css("#chart"), tile_x(at), 70.0 - degrees * scale)
+      expect seen == if opening.marks[at] == '+' { green } else { red }
+    }
+
+    end_x = 14.0 + 30.0 * F64(opening.word.size)
+    expect tab.color_at(css("#chart"), end_x, 70.0 - opening.end * scale) == rider_color
+  }
+}
+
+test "the chart's lines are labeled with the playground's own goals" {
+  expect goal_labels(playgrounds.at(:garden)) == ("apple 36°", "step off 6°")
+  expect goal_labels(playgrounds.at(:midnight)) == ("star 66°", "step off 8°")
 }
 
 test "the guide and the forecast follow what's typed" {

@@ -1,5 +1,5 @@
 import test_tabs { BrowserTab, TestColor, css, wait }
-import ./helpers { enter, open_game, wait_beats }
+import ./helpers { enter, open_game, openings, perform, wait_beats }
 
 with test_tabs
 
@@ -25,6 +25,46 @@ test "the swing is drawn at the angle that her words have left it" {
   enter(tab, "cat")
   wait_beats(4)
   expect has_seat_at(tab, -18.0) and not has_seat_at(tab, 18.0) and not has_seat_at(tab, 0.0)
+}
+
+// How long a playground's ropes are, how large she's drawn, and where its prize hangs, which is
+// where her toes get to at the branch's angle.
+data Stage { rope: F64, size: F64, prize: (F64, F64), prize_color: (Int, Int, Int) }
+
+const stages = [
+  Stage { rope: 215.0, size: 1.75, prize: (186.0, -160.0), prize_color: (214, 33, 47) },
+  Stage { rope: 240.7, size: 1.54, prize: (203.0, -164.0), prize_color: (122, 79, 192) },
+  Stage { rope: 256.7, size: 1.4, prize: (210.0, -159.0), prize_color: (217, 54, 139) },
+  Stage { rope: 230.8, size: 1.62, prize: (214.0, -197.0), prize_color: (214, 53, 74) },
+  Stage { rope: 249.1, size: 1.47, prize: (233.0, -215.0), prize_color: (121, 168, 43) },
+  Stage { rope: 270.4, size: 1.29, prize: (256.0, -237.0), prize_color: (15, 143, 184) },
+  Stage { rope: 282.8, size: 1.19, prize: (268.0, -244.0), prize_color: (200, 50, 75) },
+  Stage { rope: 305.0, size: 1.0, prize: (290.0, -261.0), prize_color: (255, 224, 102) },
+]
+
+// Whether the seat is on its path 10° behind this angle, 2° behind, right at it, and 10° ahead.
+fn seat_around(tab: BrowserTab, stage: Stage, degrees: F64) -> List<Bool> {
+  (pivot, reach) = (stage.rope + 32.0 * stage.size, stage.rope + 3.0 * stage.size)
+  [-10.0, -2.0, 0.0, 10.0].map(aside => {
+    turn = (degrees + aside).to_radians()
+    color(tab, reach * turn.sin(), reach * turn.cos() - pivot) == seat_color
+  })
+}
+
+test "every playground draws her at her angle, and its own prize at the branch's" {
+  set_time_limit(120s)
+  tab = open_game()
+
+  // This holds the snow and the leaves still.
+  tab.set_reduced_motion(true)
+  for at, opening in openings {
+    perform(tab, opening)
+    stage = stages[at]
+    expect seat_around(tab, stage, opening.end) == [false, true, true, false]
+
+    seen = color(tab, stage.prize.0 + 5.0, stage.prize.1 + 1.5)
+    expect (seen.r, seen.g, seen.b) == stage.prize_color
+  }
 }
 
 const hair_color = TestColor { r: 58, g: 36, b: 32, a: 255 }
