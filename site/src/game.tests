@@ -1,5 +1,7 @@
-import test_tabs { css, role }
-import ./helpers { choose, enter, notice, open_game, queued_words }
+import random
+import test_tabs { BrowserTab, css, role }
+import ./helpers { choose, enter, height, notice, open_game, queued_words, wait_beats }
+import ./ride { Ride, ride_of }
 
 with test_tabs
 
@@ -40,4 +42,111 @@ test "once the queued words will finish the ride, she takes no more" {
   enter(tab, "cat")
   expect notice(tab) == "She has all the words she needs."
   expect queued_words(tab) == ["BANANA", "OPERA"]
+}
+
+// The swing's rules are proved, so this model borrows them. It checks the page's bookkeeping: which
+// words each playground has, how many of them she has performed, and the best score.
+data Visit { queued: List<Text> = [], performed: Int = 0, fewest: Int? = none }
+data Model { here: Place = :garden, visits: List<Visit> = [Visit {}, Visit {}] }
+
+type Step = say(Text) | perform | take_back | start_over | watch_again | switch | reload
+
+fn Model.ride(self, queued: [Text]) -> Ride? { ride_of(playgrounds.at(@here).course, queued) }
+
+fn Model.has_stepped_off(self) -> Bool {
+  visit = @visits[Int(@here)]
+  visit.performed == visit.queued.size and @ride(visit.queued)?.is_finished() == true
+}
+
+// Takes the step on the page and in the model, unless the page has no control for it just now.
+fn Model.take_step(edit self, tab: BrowserTab, step: Step) {
+  is_off = @has_stepped_off()
+  var visit = @visits[Int(@here)]
+  match step {
+    :say(word) => if not is_off {
+      enter(tab, word)
+      if @ride(visit.queued + [word]) is not none { visit.queued.push(word) }
+    }
+    :perform => {
+      wait_beats(visit.queued[visit.performed..].sum(word => word.size) + 1)
+      visit.performed = visit.queued.size
+      if @ride(visit.queued)?.is_finished() == true {
+        visit.fewest = min(visit.queued.size, visit.fewest else visit.queued.size)
+      }
+    }
+    :take_back => if visit.queued.pop() is not none { tab.click("Take back") }
+    :start_over => if not visit.queued.is_empty() {
+      tab.click("Start over")
+      visit.queued = []
+    }
+    :watch_again => if is_off {
+      tab.click("Watch again")
+      visit.performed = 0
+    }
+    :switch => {
+      @here = if @here == :garden { :school } else { :garden }
+      choose(tab, playgrounds.at(@here).title)
+      return
+    }
+    :reload => {
+      tab.reload()
+      choose(tab, playgrounds.at(@here).title)
+      for edit other in @visits { other = Visit { fewest: other.fewest } }
+      return
+    }
+  }
+
+  visit.performed = min(visit.performed, visit.queued.size)
+  @visits[Int(@here)] = visit
+}
+
+fn Model.expect_shown(self, tab: BrowserTab) {
+  visit = @visits[Int(@here)]
+  performed = @ride(visit.queued[..visit.performed]) else panic("a word was refused")
+  expect queued_words(tab) == visit.queued
+  expect height(tab) == degrees(performed.end().motion.height())
+  expect tab.count(css(".tile.helps, .tile.hinders")) == performed.beats().size
+  expect tab.count(css(".result")) == if @has_stepped_off() { 1 } else { 0 }
+
+  shown = tab.texts(css("[role=tab] .stars"))
+  for at, par in [2, 3] {
+    expect shown[at] == match @visits[at].fewest.map(fewest => fewest - par) {
+      none => "☆☆☆"
+      some(over) => if over <= 0 { "★★★" } else if over <= 2 { "★★☆" } else { "★☆☆" }
+    }
+  }
+}
+
+// Most words lead toward stepping off, or else a random player would never score. The others leave
+// her where she was if she's at rest, and so only spoil the score.
+fn Model.choose_step(self, roll: Int) -> Step {
+  (spare, useful) = if @here == :garden {
+    ("MOON", ["BANANA", "OPERA"])
+  } else {
+    ("BANANA", ["CHIMPANZEE", "AQUARIUM"])
+  }
+
+  match roll {
+    0..=6 => :say(useful.first_where(word => not @visits[Int(@here)].queued.has(word)) else spare)
+    7 => :say(spare)
+    8..=11 => :perform
+    12 => :take_back
+    13 => :start_over
+    14..=15 => :watch_again
+    16..=18 => :switch
+    else => :reload
+  }
+}
+
+test "rides and scores in two playgrounds agree with a plain model, whatever the player does" {
+  set_time_limit(120s)
+  tab = open_game()
+  tab.set_frame_rate(2)
+  var model = Model {}, dice = random.new(each(1, 2, 3))
+  for _ in 0..60 {
+    model.take_step(tab, model.choose_step(dice.below(20)))
+    model.expect_shown(tab)
+  }
+
+  expect model.visits.any(visit => visit.fewest is not none)
 }
