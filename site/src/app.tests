@@ -14,6 +14,15 @@ test "she performs a word at one letter a beat, and each is marked as she finish
   expect tab.texts(css(".tile.now")) == ["N"] and height(tab) == "6°"
 }
 
+test "vowels and consonants have their own colors, in the queue and in the list" {
+  tab = open_game()
+  tab.paste("Next word", "youth eighty")
+  expect tab.texts(css(".tile.back")) == ["O", "U"]
+  expect tab.texts(css(".tile.forward")) == ["Y", "T", "H"]
+  expect tab.texts(css(".words .back")) == ["E", "I"]
+  expect tab.texts(css(".words .forward")) == ["G", "H", "T", "Y"]
+}
+
 test "the goals are ticked off in turn" {
   tab = open_game()
   expect tab.texts(css(".goals li"))

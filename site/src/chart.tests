@@ -101,6 +101,25 @@ test "the branch's line is at its angle, and each letter has its own mark under 
   expect row_has(tab, red, 113.0, 170.0) and not row_has(tab, green, 113.0, 170.0)
 }
 
+test "a word that's only typed has its wave and its marks too" {
+  tab = open_game()
+  tab.type("Next word", "pumpkin")
+  wait(100ms)
+
+  // A beat's wave begins with a dash. The second P hinders from -18°, and K helps from 12°.
+  expect row_has(tab, red, 105.0, 96.0) and row_has(tab, green, 135.0, 53.0)
+  expect row_has(tab, red, 113.0, 170.0) and row_has(tab, green, 143.0, 170.0)
+}
+
+test "the prize is on the wave where she first gets to the branch, and nowhere after" {
+  tab = open_game()
+  tab.paste("Next word", "banana opera ")
+  wait(100ms)
+  apple = TestColor { r: 214, g: 33, b: 47, a: 255 }
+  expect wave_color(tab, 6.1, 36.0) == apple
+  expect wave_color(tab, 4.1, 24.0) != apple and wave_color(tab, 8.1, 24.0) != apple
+}
+
 // The middle of the tile under this column, while the chart starts at the first beat.
 fn tile_x(column: Int) -> F64 { 29.0 + 30.0 * F64(column) }
 

@@ -106,11 +106,12 @@ test "the apple is still on its branch when she's a few degrees short of it" {
   tab.set_frame_rate(20)
   enter(tab, "banana")
 
-  // She's at 26° with 150 ms of the last beat to go, and gets to 36° at its end.
+  // She's at 26° with 150 ms of the last beat to go, and gets to 36° at its end. The apple hops
+  // upward when it comes away, so this looks at its lower edge.
   wait(3500ms)
-  expect has_seat_at(tab, 26.0) and color(tab, 188.0, -158.0) == apple_color
+  expect has_seat_at(tab, 26.0) and color(tab, 190.0, -151.0) == apple_color
   wait(600ms)
-  expect color(tab, 188.0, -158.0) != apple_color
+  expect color(tab, 190.0, -151.0) != apple_color
 }
 
 const cross_color = TestColor { r: 200, g: 50, b: 75, a: 255 }
@@ -122,4 +123,47 @@ test "her speech balloon has a cross on a letter that hinders" {
   // Near the end of N, she's leaning forward and the swing is almost straight down.
   wait(2350ms)
   expect 10.any_below(step => color(tab, 4.0 + F64(step), -209.5) == cross_color)
+}
+
+const tick_color = TestColor { r: 35, g: 128, b: 63, a: 255 }
+
+test "her speech balloon has a tick on a letter that helps" {
+  tab = open_game()
+  tab.paste("Next word", "banana animal ")
+
+  // Near the end of L, she's just where she was on that N.
+  wait(7150ms)
+  expect 14.any_below(step => color(tab, F64(step), -209.5) == tick_color)
+  expect not 14.any_below(step => color(tab, F64(step), -209.5) == cross_color)
+}
+
+// How many white strokes a level line crosses, a little above the middle of her letter.
+fn strokes_of_letter(tab: BrowserTab) -> Int {
+  is_white = List.filled_by(30, step => color(tab, F64(step) - 30.0, -190.0).r > 200)
+  List.filled_by(29, at => is_white[at + 1] and not is_white[at]).count(starts => starts)
+}
+
+test "she calls out the letter that she's on" {
+  tab = open_game()
+
+  // The last letter of each word ends straight down, with her leaning forward.
+  enter(tab, "road")
+  wait(2350ms)
+  expect strokes_of_letter(tab) == 2
+  wait_beats(1)
+  enter(tab, "boat")
+  wait(2350ms)
+  expect strokes_of_letter(tab) == 1
+}
+
+test "the band along the seat's path goes as high as she's swinging" {
+  tab = open_game()
+  tab.set_reduced_motion(true)
+  wait(300ms)
+  (within, beyond) = (color(tab, 66.0, -66.0), color(tab, 84.0, -73.0))
+
+  // Those points are at 18° and 23°, and CAT leaves her swinging 18°, on the other side.
+  enter(tab, "cat")
+  wait_beats(4)
+  expect color(tab, 66.0, -66.0) != within and color(tab, 84.0, -73.0) == beyond
 }
