@@ -136,7 +136,6 @@ pub fn ride_of(course: Course, queued: [Text]) -> Ride? {
   var ride = Ride(course)
   for at, word in queued {
     invariant identical(ride.course, course) and ride.turns.size == at
-    invariant every done in 0..at { ride.turns[done].word == queued[done] }
     invariant every played: Ride {
       if is_made_of(played, course, queued) { ride.turns == played.turns[..at] }
     }
@@ -166,8 +165,6 @@ pub proof fn finishing_is_granted(ride: Ride, reached_in: Size, reached_on: Size
     and last.after.motion.height() <= ride.course.step_off
 
   claim low_after == ride.turns.size - 1 and ride.is_finished()
-
-  prove position_after(ride.turns, reached_in + 1).aim == :slow_down
 
   slows_down_for_good(ride, reached_in + 1, low_after + 1)
 }
