@@ -40,25 +40,35 @@ These are proved:
 
 - She leans back on A, E, I, O and U, and forward on any other letter.
 - Each letter is one beat, and each beat starts where the last one left her.
-- A beat's time on the game's clock finishes exactly one letter. Queueing a word doesn't move that clock.
+- Every 600 ms on the game's clock finishes exactly one letter. Queueing a word doesn't move that clock.
+- The picture is given the letter that she's on, with its own lean and mark, or her last one while she waits.
 - Words with the same vowel pattern have the same effect and the same marks from the same position.
 - A letter is marked as helping exactly when it moved her height the way that she needed.
-- A ride has only listed words, and none twice. A word is accepted exactly when it's listed, unused, not too high, and the ride isn't already finished. A refused word leaves the ride as it was.
-- No ride finishes unless she has reached the branch, and is down to the height for stepping off.
+- A ride has only listed words, and none twice. A word is accepted exactly when it's listed, unused, not too high, and the ride isn't already finished. A refused word leaves the ride as it was, and the reason is a true one.
+- Cutting a ride short keeps its earlier words just as they were, and watching it again changes none of them.
+- No ride finishes unless she has reached the branch, and is down to the height for stepping off. Once she has reached it, the first word that leaves her that low does finish the ride, and she steps off exactly when its last letter is over.
+- In the picture, she never has the prize before the beat that reaches the branch, and always has it after that beat.
+- A search finds exactly the listed words that start with its letters and signs, shortest first. A sign in a search means the lean that it was written for.
+- The beats that are forecast for a listed word are the ones that she'd perform.
 - Whenever the chart gives signs, following them lets her step off within 80 beats, however many the player takes before looking again. No sign takes her past 90°, and a word whose rhythm is what's typed and then the signs is never refused as too high.
 - There are no signs after a word or rhythm that's too high. The chart says that she could step off exactly when what's typed is safe, and leaves her low enough after the branch.
-- Recording a ride never makes a best score worse, and a ride that doesn't finish isn't recorded.
+- A hint is the start of the playground's solution, and gives away at most one word that the player hasn't queued in its place.
+- Saved words count as a score exactly when they make a ride that finishes in that playground, and the score is how many there are. Recording a finished ride makes it the best unless there's one as good, and leaves the other playgrounds alone. A ride that doesn't finish isn't recorded.
+- Par or better is three stars, up to two over is two, and any more is one.
 
-The proofs take the swing's arithmetic as given: its motion, its height, and how far forward it gets. They also say nothing of numbers large enough to overflow, which are far beyond any playground's.
+The proofs take the swing's arithmetic as given: its motion, its height, and how far forward it gets. They say nothing of numbers large enough to overflow, which are far beyond any playground's. Overflow and indexes are checked at run time. The proofs also stop at the rules' functions, so which of those a control calls, and what's drawn from the answers, is only tested.
 
 These are only tested:
 
 - The swing's arithmetic agrees with a separate, step-by-step simulation of Newton's law.
 - Every playground can be finished in par with its twelve ideas, and all but the first can be finished under par with other words. Par isn't the least possible.
-- The search, the forecast, the hints and the stars.
+- Saved rides stay good. Tests hold a record of each playground's swing, goals and par, the word list, the arithmetic's rounding and the saved names, since changing any of those can void a saved ride or change its stars.
+- Tidying what's typed into a search, and the sentence that describes a forecast.
 - That there are signs: in every playground, from rest and after every first word, and along random rides wherever either lean is safe.
 - That the signs stop as soon as she could step off.
-- The page itself: that a beat lasts 600 ms, its controls, its figures, saving, and sample pixels of both canvases.
+- That the prize comes away within a degree of the branch, on each playground's solution.
+- The page itself: that the game's clock keeps real time, its controls, every playground's goals, and that the ride on show belongs to the chosen playground. A random player's rides and scores in two playgrounds are compared with a plain model. That covers taking back, changing playground, reloading, and saving a score only once she has stepped off.
+- The canvases, by sample pixels. The swing, the prize, the wave and the chart's two goals are read back in every playground, and the signs at the Back Garden and the Midnight Oak. Marks, letters and the speech balloon are read back in the Back Garden. The wording of the chart's goal labels is tested, but not read from its pixels.
 
 The notes of the tune are tested, but nobody has listened to them.
 
