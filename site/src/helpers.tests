@@ -30,7 +30,14 @@ pub fn notice(tab: BrowserTab) -> Text { tab.texts(css(".notice")).join("") }
 
 // A first word in a playground. `goals` are its branch and its height for stepping off, `halfway`
 // is her angle in the middle of each beat, and `end` is where the word leaves her, all in degrees.
-pub data Opening { title: Text, goals: (F64, F64), word: Text, marks: Text, halfway: List<F64>, end: F64 }
+pub data Opening {
+  title: Text,
+  goals: (F64, F64),
+  word: Text,
+  marks: Text,
+  halfway: List<F64>,
+  end: F64,
+}
 
 // These were worked out from the pendulum's formula, and not by the page's code.
 pub const openings: List<Opening> = [
