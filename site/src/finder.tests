@@ -86,3 +86,13 @@ test "Backspace in an empty field takes back a word, but not by being held down"
   tab.press("backspace")
   expect queued_words(tab) == ["CAT"]
 }
+
+test "Space queues the whole word after a slip has been mended in the middle of it" {
+  tab = open_game()
+  tab.type("Next word", "suflower")
+  for _ in 0..6 { tab.press("left") }
+  tab.press("n")
+  expect tab.value("Next word") == "SUNFLOWER"
+  tab.press("space")
+  expect queued_words(tab) == ["SUNFLOWER"] and tab.value("Next word") == ""
+}
