@@ -96,3 +96,24 @@ test "Space queues the whole word after a slip has been mended in the middle of 
   tab.press("space")
   expect queued_words(tab) == ["SUNFLOWER"] and tab.value("Next word") == ""
 }
+
+// Types the text, moves the caret back, and presses the key. Returns the words that are queued,
+// what's left in the field, and the refusal.
+fn after_key(tab: BrowserTab, typed: Str, lefts: Int, key: Str) -> (List<Text>, Text, Text) {
+  if not tab.is_disabled("Start over") { tab.click("Start over") }
+  tab.type("Next word", typed)
+  for _ in 0..lefts { tab.press("left") }
+  tab.press(key)
+  (queued_words(tab), tab.value("Next word"), notice(tab))
+}
+
+test "Space does to what's typed just what Enter does, wherever the caret is" {
+  set_time_limit(120s)
+  tab = open_game()
+
+  // These are a word of two words, a word that isn't, no word at all, a rhythm, and nothing.
+  for typed in ["CATNAP", "EMU", "CATZ", "A<>", ""] {
+    expected = after_key(tab, typed, 0, "enter")
+    for lefts in 0..=typed.size { expect after_key(tab, typed, lefts, "space") == expected }
+  }
+}
