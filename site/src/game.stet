@@ -88,6 +88,14 @@ fn next_frame_ms() -> Int { (await Window.next_frame()).to_int_clamped() }
 // A space ends a word, so several can be typed or pasted in a row.
 pub fn type_text(text: Str) {
   @notice = ""
+
+  // Pressing Space ends the whole word, even if the caret was in the middle of it. This goes by the
+  // text, because a phone's keyboard doesn't say which key was pressed.
+  if text.size == @search.size + 1 and text.replace(" ", "") == @search {
+    submit()
+    return
+  }
+
   parts = text.split(' ').list()
   for at, part in parts {
     @search = words.tidy(part)
