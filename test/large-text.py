@@ -15,8 +15,10 @@ import sys
 import tempfile
 import threading
 
-# Each is a text size, and a window's width and height.
-CASES = [(24, 1366, 650)]
+# Each is a text size, and a window's width and height. The narrowest is 20 text sizes wide, as a
+# small phone is at the usual size.
+WINDOWS = [(320, 640), (600, 900), (870, 600), (1024, 680), (1366, 650), (1920, 950)]
+CASES = [(size, *window) for size in (16, 20, 24, 32, 40) for window in WINDOWS if window[0] >= 20 * size]
 
 # Waits for the page to be drawn, and then lists what's wrong with it.
 FAULTS = """(async () => {
@@ -25,8 +27,17 @@ FAULTS = """(async () => {
   for (let count = 0; count < 3; count++) await frame();
 
   const box = selector => document.querySelector(selector).getBoundingClientRect();
+  const fits = selector => {
+    const part = document.querySelector(selector);
+    return part.scrollWidth <= part.clientWidth + 1 && part.scrollHeight <= part.clientHeight + 1;
+  };
   const rules = {
-    "the list has no room for a word": box(".words").height >= box("[role=option]").height,
+    "the list has no room for two rows": box(".words").height >= 2 * box("[role=option]").height,
+    "the picture is too small to see": box("#scene").height >= 150,
+    "the goals cover the chart": box(".goals").bottom <= box("#chart").top,
+    "the advice runs into the field": box(".advice p").bottom <= box("#word").top,
+    "the controls spill out of their panel": fits(".desk"),
+    "the page scrolls sideways": document.documentElement.scrollWidth <= innerWidth,
   };
   return Object.keys(rules).filter(fault => !rules[fault]);
 })()"""
