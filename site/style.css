@@ -24,14 +24,15 @@ body { background: #f5ecda; color: var(--ink) }
 .back { color: var(--back) }
 .forward { color: var(--forward) }
 
+/* Whatever makes room for text is in rem or em, so that it grows with the browser's text size. */
 .game {
   display: flex;
   flex-direction: column;
   gap: 10px;
-  max-width: 1500px;
+  max-width: 93.75rem;
   height: 100dvh;
-  min-height: 660px;
-  max-height: 1050px;
+  min-height: 41.25rem;
+  max-height: 65.625rem;
   margin: 0 auto;
   padding: 12px 20px 16px;
   background: none;
@@ -66,7 +67,7 @@ body { background: #f5ecda; color: var(--ink) }
 .playground {
   display: grid;
   flex: 1;
-  grid-template: "stage desk" minmax(0, 1fr) "queue desk" auto / minmax(0, 1fr) 340px;
+  grid-template: "stage desk" minmax(0, 1fr) "queue desk" auto / minmax(0, 1fr) 21.25rem;
   gap: 12px;
   min-height: 0;
   margin: 0;
@@ -84,7 +85,7 @@ body { background: #f5ecda; color: var(--ink) }
 .desk h2 { font: 700 1.4rem var(--font-heading) }
 .queue { grid-area: queue }
 
-@media (max-width: 860px) {
+@media (max-width: 53.75em) {
   .game { height: auto; min-height: 0; max-height: none; padding: 8px 8px 16px; gap: 8px }
   .masthead { flex-wrap: wrap; column-gap: 2px }
   .masthead h1 { font-size: 1.35rem; margin-inline-end: auto }

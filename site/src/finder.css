@@ -9,13 +9,13 @@ input {
 }
 
 input::placeholder { font-weight: 400; letter-spacing: 0 }
-input, form button { height: 44px }
+input, form button { height: 2.75rem }
 
 /* This keeps room for two lines, so that the words below don't move under the pointer. */
 .feedback { flex: none; min-height: 2.7em; font-size: 0.9rem; line-height: 1.35 }
 .notice { color: var(--hinders) }
 
-.keys { display: flex; gap: 6px }
+.keys { display: flex; flex-wrap: wrap; gap: 6px }
 .keys .back, .keys .forward { flex: auto; border: 0; font-weight: 700 }
 .keys .back { background: var(--back-tint) }
 .keys .forward { background: var(--forward-tint) }
@@ -51,6 +51,6 @@ li[aria-disabled="true"] { opacity: 0.4; text-decoration: line-through; cursor: 
   li:hover:not([aria-disabled="true"]) { border-color: var(--ink) }
 }
 
-@media (max-width: 860px) {
-  .words { flex: none; height: 170px }
+@media (max-width: 53.75em) {
+  .words { flex: none; height: 10.625rem }
 }

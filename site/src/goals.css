@@ -23,7 +23,7 @@ li { display: flex; align-items: center; gap: 6px; margin: 0; color: var(--muted
 }
 
 /* A small picture has no sky to spare, so the goals go above it. */
-@media (max-width: 860px) {
+@media (max-width: 53.75em) {
   .goals { position: static; align-items: center; font-size: 0.8rem }
   ol, .height { padding: 4px 8px }
   .height { white-space: nowrap }
