@@ -73,6 +73,25 @@ test "at the Midnight Oak, the signs take her to the star and down again, and ne
   expect beats.all(beat => beat.after.motion.height() <= 900)
 }
 
+// The farthest from straight down that she's drawn during a beat, in degrees.
+fn farthest_drawn(course: Course, beat: Beat) -> F64 {
+  var farthest = 0.0
+  for step in 0..=60 {
+    angle = course.swing.degrees_during(beat.before.motion, beat.lean, F64(step) / 60.0)
+    farthest = max(farthest, angle.abs())
+  }
+
+  farthest
+}
+
+test "at the Seaside, the signs from 88.6° don't swing her past 90° in the middle of a beat" {
+  ride = after(:seaside, ["CAROUSEL", "OCTOPUS", "PERISCOPE"])
+  expect ride.end().motion.height() == 886
+  beats = followed(ride.course, ride.end(), 12)
+  expect ride.course.can_step_off(end_of(beats, ride.end()))
+  for beat in beats { expect farthest_drawn(ride.course, beat) <= 90.0 }
+}
+
 // From rest, and from wherever a first word can leave her.
 fn openings(course: Course) -> Set<Position> {
   var found = Set.of([start])
