@@ -94,6 +94,9 @@ fn guide(course: Course, from: Position, count: Size) -> List<Beat> {
   claim is_performed(course, from, result)
   claim every beat in result { beat.after.motion.height() <= highest }
 
+  // Nor does she pass 90° between one beat's end and the next.
+  claim every beat in result { course.swing.reach_during(beat.before.motion, beat.lean) <= 900 }
+
   way = way_off(course, from) else return []
   way[..min(count, way.size)]
 }

@@ -74,6 +74,14 @@ pub fn Swing.peak_during(self, motion: Motion, lean: Lean) -> Tenths {
   to_tenths(max(motion.angle, after.angle))
 }
 
+// The farthest that she gets from straight down during a beat, whether forward or backward.
+pub fn Swing.reach_during(self, motion: Motion, lean: Lean) -> Tenths {
+  // Seen in a mirror, her backswing is a forward swing with the other lean.
+  mirrored = Motion { angle: -motion.angle, speed: -motion.speed }
+  other = if lean == :back { Lean.forward } else { Lean.back }
+  max(@peak_during(motion, lean), @peak_during(mirrored, other))
+}
+
 // Her angle in degrees when `fraction` of a beat has gone by. This is only for drawing.
 pub fn Swing.degrees_during(self, motion: Motion, lean: Lean, fraction: F64) -> F64 {
   resting = @resting_angle(lean)

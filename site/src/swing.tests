@@ -65,8 +65,13 @@ test "a swing moves as Newton says" (half_beats: HalfBeats, leans: List<Lean>) {
   var motion = at_rest, slow = SlowSwing {}
   for lean in leans {
     angles = slow.lean(period, if lean == :back { 2.5 } else { -2.5 })
-    var peak = angles[0]
-    for angle in angles { peak = max(peak, angle) }
+    var peak = angles[0], reach = 0.0
+    for angle in angles {
+      peak = max(peak, angle)
+      reach = max(reach, angle.abs())
+    }
+
+    expect (F64(swing.reach_during(motion, lean)) / 10.0).is_near(reach, 0.07)
     expect (F64(swing.peak_during(motion, lean)) / 10.0).is_near(peak, 0.07)
     expect swing.degrees_during(motion, lean, 0.25).is_near(angles[small_steps / 4], 0.02)
 
