@@ -32,7 +32,7 @@ It's written in Stet, whose pages are experimental. It has only been tried in Ch
 
 The signs are the first twelve beats, at most, of a way to reach the branch and get low enough to step off. The whole way takes no more than 80 beats, and never takes her past 90°. It isn't always the shortest, a sign may be one that hinders, and there may be no listed word that fits it. Following some of the signs doesn't change the rest. If what's typed or tried out is too high for her at any point, there are no signs after it.
 
-**The limit.** Where the page finds no such way, the chart gives no signs and says "no safe way from here". That happens when she's swinging 89.8° or more, at a moment when either lean would take her past it, as after AFTERNOON, AIRMAIL, CARROTS in the Autumn Orchard. The page looks only four beats ahead for each sign, so it isn't proved to find a way wherever there is one, but no position is known where it misses one.
+**The limit.** Where the page finds no such way, the chart gives no signs and says "no safe way from here". That happens when she's swinging more than 88°, at a moment when either lean would take her past 90°, even if only in the middle of its beat, as after AFTERNOON, AIRMAIL, CARROTS in the Autumn Orchard. The page looks only four beats ahead for each sign, so it isn't proved to find a way wherever there is one, but no position is known where it misses one.
 
 ## The rules, and how they're checked
 
@@ -50,13 +50,13 @@ These are proved:
 - In the picture, she never has the prize before the beat that reaches the branch, and always has it after that beat.
 - A search finds exactly the listed words that start with its letters and signs, shortest first. A sign in a search means the lean that it was written for.
 - The beats that are forecast for a listed word are the ones that she'd perform.
-- Whenever the chart gives signs, following them lets her step off within 80 beats, however many the player takes before looking again. No sign takes her past 90°, and a word whose rhythm is what's typed and then the signs is never refused as too high.
+- Whenever the chart gives signs, following them lets her step off within 80 beats, however many the player takes before looking again. No sign takes her past 90° at any moment of its beat, and a word whose rhythm is what's typed and then the signs is never refused as too high.
 - There are no signs after a word or rhythm that's too high. The chart says that she could step off exactly when what's typed is safe, and leaves her low enough after the branch.
 - A hint is the start of the playground's solution, and gives away at most one word that the player hasn't queued in its place.
 - Saved words count as a score exactly when they make a ride that finishes in that playground, and the score is how many there are. Recording a finished ride makes it the best unless there's one as good, and leaves the other playgrounds alone. A ride that doesn't finish isn't recorded.
 - Par or better is three stars, up to two over is two, and any more is one.
 
-The proofs take the swing's arithmetic as given: its motion, its height, and how far forward it gets. They say nothing of numbers large enough to overflow, which are far beyond any playground's. Overflow and indexes are checked at run time. The proofs also stop at the rules' functions, so which of those a control calls, and what's drawn from the answers, is only tested.
+The proofs take the swing's arithmetic as given: its motion, its height, and how far it gets during a beat. They say nothing of numbers large enough to overflow, which are far beyond any playground's. Overflow and indexes are checked at run time. The proofs also stop at the rules' functions, so which of those a control calls, and what's drawn from the answers, is only tested.
 
 These are only tested:
 

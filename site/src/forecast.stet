@@ -13,6 +13,12 @@ const most_signs = 12
 // round in circles, and each beat more doubles the work of a keystroke.
 const foresight = 4
 
+// She refuses a word by her height where each beat ends, but she can be higher in between, as she
+// turns round. The signs avoid both.
+fn is_unsafe(course: Course, beat: Beat) -> Bool {
+  is_too_high(beat) or course.swing.reach_during(beat.before.motion, beat.lean) > highest
+}
+
 // How a rhythm turns out.
 type Outlook = off(spare_beats: Int) | slowing(height: Tenths) | climbing(height: Tenths) | too_high
 
@@ -29,7 +35,7 @@ fn Outlook.rank(self) -> (Int, Int) {
 
 // The best that can come of this beat, and of `ahead` more.
 fn outlook(course: Course, beat: Beat, ahead: Size) -> Outlook {
-  if is_too_high(beat) { return :too_high }
+  if is_unsafe(course, beat) { return :too_high }
   if course.can_step_off(beat.after) { return :off(ahead) }
   if ahead == 0 {
     height = beat.after.motion.height()
@@ -56,7 +62,7 @@ spec fn keeps_to_best(course: Course, from: Position, beats: [Beat]) -> Bool {
   every at in 0..beats.size {
     here = if at == 0 { from } else { beats[at - 1].after }
     beats[at] == best_beat(course, here)
-      and beats[at].after.motion.height() <= highest
+      and not is_unsafe(course, beats[at])
       and not course.can_step_off(here)
   }
 }
@@ -82,7 +88,7 @@ fn way_off(course: Course, from: Position) -> List<Beat>? {
     }
 
     beat = best_beat(course, end_of(beats, from))
-    if beats.size == longest_way or is_too_high(beat) { return none }
+    if beats.size == longest_way or is_unsafe(course, beat) { return none }
     beats.push(beat)
   }
 
@@ -95,7 +101,9 @@ fn guide(course: Course, from: Position, count: Size) -> List<Beat> {
   claim every beat in result { beat.after.motion.height() <= highest }
 
   // Nor does she pass 90° between one beat's end and the next.
-  claim every beat in result { course.swing.reach_during(beat.before.motion, beat.lean) <= 900 }
+  claim every beat in result {
+    course.swing.reach_during(beat.before.motion, beat.lean) <= 900
+  }
 
   way = way_off(course, from) else return []
   way[..min(count, way.size)]

@@ -119,6 +119,13 @@ test "so near 90° that either lean is too high, there's no safe way" {
   expect guidance(after(:orchard, ["AFTERNOON", "AIRMAIL"]), "CARROTS") == :no_safe_way
 }
 
+test "there's no safe way where one lean is refused, and the other passes 90° in mid-beat" {
+  ride = after(:seaside, ["PELICAN", "PARASOL", "LOLLIPOPS", "EXERCISE"])
+  expect describe(ride, ">", "sun hat") == "That's too high for her."
+  expect farthest_drawn(ride.course, ride.course.beat(ride.end(), :back)) > 91.0
+  expect guidance(ride, "") == :no_safe_way
+}
+
 // Each true is the lean that takes her higher, and each false the other, unless that's too high.
 // Pumping on every beat of the run-up brings her to the limit, where the guide has least room.
 fn wander(course: Course, run_up: Int, pumps: [Bool]) -> List<Position> {
@@ -134,7 +141,11 @@ fn wander(course: Course, run_up: Int, pumps: [Bool]) -> List<Position> {
   visited
 }
 
-test "from anywhere, the signs get her off unless both leans are too high" (
+fn passes_level(course: Course, beat: Beat) -> Bool {
+  beat.after.motion.height() > 900 or course.swing.reach_during(beat.before.motion, beat.lean) > 900
+}
+
+test "from anywhere, the signs get her off unless both leans take her past 90°" (
   run_up: u8,
   pumps: List<Bool>,
   look: u8,
@@ -142,9 +153,10 @@ test "from anywhere, the signs get her off unless both leans are too high" (
   for place in Place.all {
     course = playgrounds.at(place).course
     for from in wander(course, Int(run_up) % 32, pumps) {
-      is_trapped = Lean.all.all(lean => course.beat(from, lean).after.motion.height() > 900)
+      is_trapped = Lean.all.all(lean => passes_level(course, course.beat(from, lean)))
+      expect not is_trapped or from.motion.height() > 880
       beats = followed(course, from, Int(look) % 12 + 1)
-      expect beats.all(beat => beat.after.motion.height() <= 900)
+      expect not beats.any(beat => passes_level(course, beat))
       expect if is_trapped { beats.is_empty() } else { course.can_step_off(end_of(beats, from)) }
     }
   }
