@@ -1,7 +1,7 @@
 // A ride as it's acted out in time. The clock runs only while she has letters left, so when a word
 // was typed makes no difference to what it does.
 import ./course { Beat, Course }
-import ./ride { Ride, Turn }
+import ./ride { Refusal, Ride, Turn }
 
 pub const beat_ms = 600
 
@@ -55,6 +55,7 @@ pub fn Performance.add(edit self, word: Str) {
   claim succeeds == (old @ride.refusal(word) is none)
   claim if succeeds { @ride.words() == old @ride.words() + [word] }
   claim if fails { identical(self, old self) }
+  claim if fails Refusal(reason) { old @ride.refusal(word) == reason }
   claim identical(@ride.course, old @ride.course)
 
   @ride.add(word)

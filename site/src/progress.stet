@@ -35,7 +35,7 @@ pub fn Progress.record(edit self, place: Place, words: List<Text>) {
   }
 
   claim if not finishes(place, words) { identical(self, old self) }
-  claim every name, kept in old @best { name == place.name or @best.get(name) == kept }
+  claim every name: Text { name == place.name or @best.get(name) == old @best.get(name) }
 
   if not finishes(place, words) { return }
   if @fewest(place) is some(fewest) and fewest <= words.size { return }

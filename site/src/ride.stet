@@ -99,6 +99,7 @@ pub fn Ride.add(edit self, word: Str) {
   spec is_safe = every beat in beats { beat.after.motion.height() <= highest }
   claim succeeds == (words.all.has(word) and is_new and is_safe and not was.is_finished())
   claim if fails { identical(self, was) }
+  claim if fails Refusal(reason) { was.refusal(word) == reason }
   claim if succeeds {
     @turns.size == was.turns.size + 1 and @turns[was.turns.size].word == word
   }
