@@ -4,10 +4,19 @@ A word game in a web page. A girl on a swing has nobody to push her, so she perf
 
     stet run --watch    # serves it at http://127.0.0.1:8080
     stet test           # runs the tests, which need Node 22.15 or later, and Chromium
+    stet test --scripts # also checks the layout with large text, which needs Python 3.10 or later
     stet prove          # proves the claims
     stet release        # writes the site to site/dist
 
 It's written in Stet, whose pages are experimental. It has only been tried in Chromium.
+
+## Open questions for the owner
+
+1. **Should a ride outlast a reload?** Only best rides are saved, and only once she has stepped off. So a player who queues a winning ride, and moves to another playground while she performs it, loses it at a reload, as does one who closes the tab. The alternative is to save each playground's queued words, or to save the score as soon as its last word is queued.
+2. **Should she refuse a word that passes 90° in the middle of a beat?** She goes by her height where each beat ends, so she can turn round at up to 92°, as in IDEOLOGUE, KALEIDOSCOPE, ABILITY at the Seaside. The signs never do that. Refusing such words would void any saved ride that has one.
+3. **Should the letter that wins the prize always help?** It's marked by her height, like any other. After OUTDOORS on the Village Green, the A of MOONBEAM reaches the balloon where a consonant would miss it, but is marked as hindering, since her height falls from 40° to 39.6°.
+4. **Should a gain too small to show count as helping?** Marks go by her height as it's shown, to a tenth of a degree. The last E of EVERYWHERE in the Autumn Orchard lifts her from 15.28° to 15.34°, and is marked as hindering. The alternative gives a tick while the figure stands still.
+5. **Should a word that's too long be refused?** The field keeps twelve letters and drops the rest, so typing THUNDERSTORMS queues THUNDERSTORM.
 
 ## How to play
 
@@ -25,7 +34,8 @@ It's written in Stet, whose pages are experimental. It has only been tried in Ch
 - The branch is in front of her, and she has to swing out to it. Being high enough on the backswing doesn't count.
 - She steps off only at the end of a word.
 - A letter helps if it raises her height before the branch, or lowers it afterward. Any other hinders, including one that changes nothing. The letter that reaches the branch is judged as part of the climb.
-- She refuses a word that would take her height past 90°.
+- She refuses a word if any of its letters would end with her height past 90°.
+- The forecast goes by rhythm alone, so it's given for whatever is typed, even a word that's unlisted or used. It's for the word under the pointer or the arrow keys if there is one, though Space always queues what's typed.
 - A word that's taken back can be used again, and each playground starts with every word unused.
 
 ## The signs under the chart
@@ -47,9 +57,9 @@ These are proved:
 - A ride has only listed words, and none twice. A word is accepted exactly when it's listed, unused, not too high, and the ride isn't already finished. A refused word leaves the ride as it was, and the reason is a true one.
 - Cutting a ride short keeps its earlier words just as they were, and watching it again changes none of them.
 - No ride finishes unless she has reached the branch, and is down to the height for stepping off. Once she has reached it, the first word that leaves her that low does finish the ride, and she steps off exactly when its last letter is over.
-- In the picture, she never has the prize before the beat that reaches the branch, and always has it after that beat.
+- The picture is never told that she has the prize before the beat that reaches the branch, and always is after that beat.
 - A search finds exactly the listed words that start with its letters and signs, shortest first. A sign in a search means the lean that it was written for.
-- The beats that are forecast for a listed word are the ones that she'd perform.
+- The beats that are forecast for a listed word are the ones that she'd perform if she accepted it.
 - Whenever the chart gives signs, following them lets her step off within 80 beats, however many the player takes before looking again. No sign takes her past 90° at any moment of its beat, and a word whose rhythm is what's typed and then the signs is never refused as too high.
 - There are no signs after a word or rhythm that's too high. The chart says that she could step off exactly when what's typed is safe, and leaves her low enough after the branch.
 - A hint is the start of the playground's solution, and gives away at most one word that the player hasn't queued in its place.
@@ -64,10 +74,12 @@ These are only tested:
 - Every playground can be finished in par with its twelve ideas, and all but the first can be finished under par with other words. Par isn't the least possible.
 - Saved rides stay good. Tests hold a record of each playground's swing, goals and par, the word list, the arithmetic's rounding and the saved names, since changing any of those can void a saved ride or change its stars.
 - Tidying what's typed into a search, and the sentence that describes a forecast.
-- That there are signs: in every playground, from rest and after every first word, and along random rides wherever either lean is safe.
+- That there are signs: in every playground, from rest and after every first word, and along random rides wherever either lean keeps her within 90°.
 - That the signs stop as soon as she could step off.
 - That the prize comes away within a degree of the branch, on each playground's solution.
 - The page itself: that the game's clock keeps real time, its controls, every playground's goals, and that the ride on show belongs to the chosen playground. A random player's rides and scores in two playgrounds are compared with a plain model. That covers taking back, changing playground, reloading, and saving a score only once she has stepped off.
+- That Space does what Enter does to a typed word, wherever the caret is.
+- That the first screen has room for its parts, with the browser's text at 16 to 40 pixels, in six sizes of window.
 - The canvases, by sample pixels. The swing, the prize, the wave and the chart's two goals are read back in every playground, and the signs at the Back Garden and the Midnight Oak. Marks, letters and the speech balloon are read back in the Back Garden. The wording of the chart's goal labels is tested, but not read from its pixels.
 
 The notes of the tune are tested, but nobody has listened to them.
