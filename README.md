@@ -13,10 +13,8 @@ It's written in Stet, whose pages are experimental. It has only been tried in Ch
 ## Open questions for the owner
 
 1. **Should a ride outlast a reload?** Only best rides are saved, and only once she has stepped off. So a player who queues a winning ride, and moves to another playground while she performs it, loses it at a reload, as does one who closes the tab. The alternative is to save each playground's queued words, or to save the score as soon as its last word is queued.
-2. **Should she refuse a word that passes 90° in the middle of a beat?** She goes by her height where each beat ends, so she can turn round at up to 92°, as in IDEOLOGUE, KALEIDOSCOPE, ABILITY at the Seaside. The signs never do that. Refusing such words would void any saved ride that has one.
-3. **Should the letter that wins the prize always help?** It's marked by her height, like any other. After OUTDOORS on the Village Green, the A of MOONBEAM reaches the balloon where a consonant would miss it, but is marked as hindering, since her height falls from 40° to 39.6°.
-4. **Should a gain too small to show count as helping?** Marks go by her height as it's shown, to a tenth of a degree. The last E of EVERYWHERE in the Autumn Orchard lifts her from 15.28° to 15.34°, and is marked as hindering. The alternative gives a tick while the figure stands still.
-5. **Should a word that's too long be refused?** The field keeps twelve letters and drops the rest, so typing THUNDERSTORMS queues THUNDERSTORM.
+2. **Should the letter that wins the prize always help?** It's marked by her height, like any other. After OUTDOORS on the Village Green, the A of MOONBEAM reaches the balloon where a consonant would miss it, but is marked as hindering, since her height falls from 40° to 39.6°.
+3. **Should a word that's too long be refused?** The field keeps twelve letters and drops the rest, so typing THUNDERSTORMS queues THUNDERSTORM.
 
 ## How to play
 
@@ -34,7 +32,8 @@ It's written in Stet, whose pages are experimental. It has only been tried in Ch
 - The branch is in front of her, and she has to swing out to it. Being high enough on the backswing doesn't count.
 - She steps off only at the end of a word.
 - A letter helps if it raises her height before the branch, or lowers it afterward. Any other hinders, including one that changes nothing. The letter that reaches the branch is judged as part of the climb.
-- She refuses a word if any of its letters would end with her height past 90°.
+- Marks go by her height as it's shown, so a gain too small to show hinders. The last E of EVERYWHERE in the Autumn Orchard lifts her from 15.28° to 15.34°, and gets a cross.
+- She refuses a word if any of its letters would end with her height past 90°. Only the ends of beats count, so she can turn round at up to 92° in the middle of one, as in IDEOLOGUE, KALEIDOSCOPE, ABILITY at the Seaside.
 - The forecast goes by rhythm alone, so it's given for whatever is typed, even a word that's unlisted or used. It's for the word under the pointer or the arrow keys if there is one, though Space always queues what's typed.
 - A word that's taken back can be used again, and each playground starts with every word unused.
 

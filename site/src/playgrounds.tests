@@ -64,3 +64,16 @@ test "each playground keeps the swing, the goals and the par that saved rides we
     ("midnight", Course { swing: Swing(8.0, 85), branch: 660, step_off: 80 }, 6),
   ]
 }
+
+test "she accepts a word that passes 90° only in the middle of a beat" {
+  seaside = at(:seaside).course
+  ride = ride_of(seaside, spaced("IDEOLOGUE KALEIDOSCOPE ABILITY")) else panic("a word was refused")
+  expect ride.beats().any(beat => seaside.swing.reach_during(beat.before.motion, beat.lean) > 910)
+}
+
+test "a gain that's too small to show hinders" {
+  ride = ride_of(at(:orchard).course, ["EVERYWHERE"]) else panic("the word was refused")
+  last = ride.beats()[9]
+  expect last.before.motion.height() == 153 and last.after.motion.height() == 153
+  expect last.mark == :hinders
+}
