@@ -1,5 +1,7 @@
 import test_tabs { css, wait }
-import ./helpers { enter, height, notice, open_game, queued, queued_words, wait_beats }
+import ./helpers {
+  choose, enter, height, marks, notice, open_game, queued, queued_words, wait_beats,
+}
 
 with test_tabs
 
@@ -12,6 +14,16 @@ test "she performs a word at one letter a beat, and each is marked as she finish
   wait(600ms)
   expect tab.texts(css(".tile.helps")) == ["M", "O"] and tab.texts(css(".tile.hinders")) == ["O"]
   expect tab.texts(css(".tile.now")) == ["N"] and height(tab) == "6°"
+}
+
+test "the letter that takes the balloon helps, in the forecast and in the queue" {
+  tab = open_game()
+  choose(tab, "Village Green")
+  tab.paste("Next word", "outdoors moonbeam")
+  expect tab.texts(css(".forecast")) == ["4 of 8 would help. Reaches the balloon. Ends at 45.3°."]
+  tab.press_in("Next word", "enter")
+  wait_beats(16)
+  expect marks(tab)[1] == "✕✓✕✓✕✓✓✕"
 }
 
 test "vowels and consonants have their own colors, in the queue and in the list" {

@@ -24,6 +24,16 @@ pub fn queued_words(tab: BrowserTab) -> List<Text> {
   queued(tab).map(line => Text(line.cut(',').0))
 }
 
+// The marks that each queued word has so far, as in "✓✓✕".
+pub fn marks(tab: BrowserTab) -> List<Text> {
+  queued(tab).map(line => {
+    line.split(',')
+      .list()[1..]
+      .map(part => if part.ends_with("helps") { "✓" } else { "✕" })
+      .join("")
+  })
+}
+
 pub fn height(tab: BrowserTab) -> Text { tab.texts(css(".height b")).join("") }
 
 pub fn notice(tab: BrowserTab) -> Text { tab.texts(css(".notice")).join("") }

@@ -1,5 +1,5 @@
 import test_tabs { BrowserTab, css, open_blank_tab, role, wait }
-import ./helpers { choose, enter, height, open_game, queued, queued_words, wait_beats }
+import ./helpers { choose, enter, height, marks, open_game, queued, queued_words, wait_beats }
 
 with test_tabs
 
@@ -139,4 +139,21 @@ test "a result is copied as marks, with a line for each word" {
   expect tab.copied()
     == "Pumping the Swing: Back Garden in 3 words, par 2\n🟩🟩🟥🟥\n🟩🟩🟩🟩🟩🟩\n🟩🟩🟩🟩🟩"
   expect tab.is_visible("Copied, without giving away your words.")
+}
+
+test "the letter that takes the pear is counted and copied as helping, though her height falls" {
+  tab = open_game()
+  tab.set_frame_rate(4)
+  choose(tab, "Autumn Orchard")
+  tab.paste("Next word", "afternoon harvest wheelbarrow greenhouse ")
+  wait_beats(14)
+  expect height(tab) == "59°" and tab.count(css(".goals .done")) == 0
+  wait(600ms)
+  expect height(tab) == "55.2°" and tab.count(css(".goals .done")) == 1
+  wait_beats(22)
+  expect marks(tab)[1] == "✓✓✓✓✓✓✕"
+  expect tab.name_of(css(".result .stars")) == "3 of 3 stars"
+  expect tab.texts(css(".result dd")) == ["4", "4", "30 of 37"]
+  tab.click("Copy result")
+  expect tab.copied()?.lines()[2] == "🟩🟩🟩🟩🟩🟩🟥"
 }

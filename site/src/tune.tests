@@ -15,3 +15,9 @@ test "the last letter of a ride is followed by a flourish, once its beat is over
   expect notes.map(note => note.semitones) == [2, 12, 16, 19, 24]
   expect notes[0].delay == 0.0 and notes[1].delay == 0.6
 }
+
+test "the letter that takes the prize is a note and not a thud, though her height falls" {
+  // The A of MOONBEAM leaves her at 39.6°.
+  beat = playgrounds.at(:green).course.perform(start, "OUTDOORSMOONBEA")[14]
+  expect notes_for(beat, false).map(note => note.semitones) == [14, 24, 28, 31]
+}
