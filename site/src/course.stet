@@ -33,7 +33,8 @@ pub fn Course.beat(self, before: Position, lean: Lean) -> Beat {
 
   // The mark goes by what happened to the swing, and not by which kind of letter was due.
   spec gain = result.after.motion.height() - before.motion.height()
-  claim (result.mark == :helps) == if before.aim == :climb { gain > 0 } else { gain < 0 }
+  claim (result.mark == :helps)
+    == if before.aim == :climb { gain > 0 or result.peak >= @branch } else { gain < 0 }
 
   // Only getting to the branch ends the climb, and nothing starts it again.
   claim result.peak == @swing.peak_during(before.motion, lean)
@@ -94,6 +95,23 @@ pub fn Course.can_step_off(self, position: Position) -> Bool {
 }
 
 pub fn Beat.touches_branch(self) -> Bool { @before.aim == :climb and @after.aim == :slow_down }
+
+// From rest, the letter during which she first reaches the branch always helps. Any other helps
+// exactly when it raises her before that one, or lowers her after it.
+pub proof fn marks_are_earned(course: Course, beats: [Beat], at: Size) {
+  require is_performed(course, start, beats) and at < beats.size
+
+  spec had_prize = any earlier in 0..at { beats[earlier].peak >= course.branch }
+  spec wins_prize = not had_prize and beats[at].peak >= course.branch
+  spec gain = beats[at].after.motion.height() - beats[at].before.motion.height()
+  claim (beats[at].before.aim == :slow_down) == had_prize
+  claim if wins_prize { beats[at].mark == :helps }
+  claim if not wins_prize {
+    (beats[at].mark == :helps) == if had_prize { gain < 0 } else { gain > 0 }
+  }
+
+  if at > 0 { marks_are_earned(course, beats, at - 1) }
+}
 
 // Words with the same vowel pattern have the same effect from the same position.
 pub proof fn only_the_pattern_matters(course: Course, from: Position, one: Str, other: Str) {
