@@ -13,8 +13,7 @@ It's written in Stet, whose pages are experimental. It has only been tried in Ch
 ## Open questions for the owner
 
 1. **Should a ride outlast a reload?** Only best rides are saved, and only once she has stepped off. So a player who queues a winning ride, and moves to another playground while she performs it, loses it at a reload, as does one who closes the tab. The alternative is to save each playground's queued words, or to save the score as soon as its last word is queued.
-2. **Should the letter that wins the prize always help?** It's marked by her height, like any other. After OUTDOORS on the Village Green, the A of MOONBEAM reaches the balloon where a consonant would miss it, but is marked as hindering, since her height falls from 40° to 39.6°.
-3. **Should a word that's too long be refused?** The field keeps twelve letters and drops the rest, so typing THUNDERSTORMS queues THUNDERSTORM.
+2. **Should a word that's too long be refused?** The field keeps twelve letters and drops the rest, so typing THUNDERSTORMS queues THUNDERSTORM.
 
 ## How to play
 
@@ -31,7 +30,7 @@ It's written in Stet, whose pages are experimental. It has only been tried in Ch
 - The swing has no friction, and its period doesn't depend on how high it goes. Her *height* is the angle that she'd keep swinging to if she sat still, to a tenth of a degree.
 - The branch is in front of her, and she has to swing out to it. Being high enough on the backswing doesn't count.
 - She steps off only at the end of a word.
-- A letter helps if it raises her height before the branch, or lowers it afterward. Any other hinders, including one that changes nothing. The letter that reaches the branch is judged as part of the climb.
+- The letter during which she first reaches the branch always helps, whatever it does to her height. Any other helps if it raises her height before the branch, or lowers it afterward. The rest hinder, including one that changes nothing.
 - Marks go by her height as it's shown, so a gain too small to show hinders. The last E of EVERYWHERE in the Autumn Orchard lifts her from 15.28° to 15.34°, and gets a cross.
 - She refuses a word if any of its letters would end with her height past 90°. Only the ends of beats count, so she can turn round at up to 92° in the middle of one, as in IDEOLOGUE, KALEIDOSCOPE, ABILITY at the Seaside.
 - The forecast goes by rhythm alone, so it's given for whatever is typed, even a word that's unlisted or used. It's for the word under the pointer or the arrow keys if there is one, though Space always queues what's typed.
@@ -52,7 +51,7 @@ These are proved:
 - Every 600 ms on the game's clock finishes exactly one letter. Queueing a word doesn't move that clock.
 - The picture is given the letter that she's on, with its own lean and mark, or her last one while she waits.
 - Words with the same vowel pattern have the same effect and the same marks from the same position.
-- A letter is marked as helping exactly when it moved her height the way that she needed.
+- The letter during which she first reaches the branch is marked as helping. Any other is, exactly when it moved her height the way that she needed.
 - A ride has only listed words, and none twice. A word is accepted exactly when it's listed, unused, not too high, and the ride isn't already finished. A refused word leaves the ride as it was, and the reason is a true one.
 - Cutting a ride short keeps its earlier words just as they were, and watching it again changes none of them.
 - No ride finishes unless she has reached the branch, and is down to the height for stepping off. Once she has reached it, the first word that leaves her that low does finish the ride, and she steps off exactly when its last letter is over.

@@ -17,11 +17,13 @@ pub type Mark = helps | hinders
 // `peak` is the farthest forward that she gets during the beat.
 pub data Beat { lean: Lean, before: Position, after: Position, peak: Tenths, mark: Mark }
 
-// A letter that changes nothing has wasted its beat, so it hinders.
-fn mark_for(aim: Aim, before: Tenths, after: Tenths) -> Mark {
-  is_progress = match aim {
-    :climb => after > before
-    :slow_down => after < before
+// The letter that wins the prize helps, whatever it does to her height. A letter that changes
+// nothing has wasted its beat, so it hinders.
+fn mark_for(before: Position, after: Position) -> Mark {
+  gain = after.motion.height() - before.motion.height()
+  is_progress = match before.aim {
+    :climb => gain > 0 or after.aim == :slow_down
+    :slow_down => gain < 0
   }
 
   if is_progress { :helps } else { :hinders }
@@ -44,8 +46,7 @@ pub fn Course.beat(self, before: Position, lean: Lean) -> Beat {
   motion = @swing.after_beat(before.motion, lean)
   peak = @swing.peak_during(before.motion, lean)
   after = Position { motion, aim: if peak >= @branch { :slow_down } else { before.aim } }
-  mark = mark_for(before.aim, before.motion.height(), motion.height())
-  Beat { lean, before, after, peak, mark }
+  Beat { lean, before, after, peak, mark: mark_for(before, after) }
 }
 
 // These beats are what she would really do with their leans.
@@ -64,8 +65,22 @@ pub fn Course.follow(self, from: Position, leans: [Lean]) -> List<Beat> {
     result[at] == @beat(if at == 0 { from } else { result[at - 1].after }, leans[at])
   }
 
+  // The beat during which she first reaches the branch helps. Any other helps exactly when it
+  // raises her before that one, or lowers her after it.
+  claim every at, beat in result {
+    gain = beat.after.motion.height() - beat.before.motion.height()
+    had_prize = from.aim == :slow_down or any earlier in 0..at { result[earlier].peak >= @branch }
+    (beat.mark == :helps) == if had_prize { gain < 0 } else { gain > 0 or beat.peak >= @branch }
+  }
+
   var beats = List<Beat>()
-  for lean in leans { beats.push(@beat(end_of(beats, from), lean)) }
+  for lean in leans {
+    invariant (end_of(beats, from).aim == :slow_down)
+      == (from.aim == :slow_down or any at in 0..beats.size { beats[at].peak >= @branch })
+
+    beats.push(@beat(end_of(beats, from), lean))
+  }
+
   beats
 }
 
@@ -95,23 +110,6 @@ pub fn Course.can_step_off(self, position: Position) -> Bool {
 }
 
 pub fn Beat.touches_branch(self) -> Bool { @before.aim == :climb and @after.aim == :slow_down }
-
-// From rest, the letter during which she first reaches the branch always helps. Any other helps
-// exactly when it raises her before that one, or lowers her after it.
-pub proof fn marks_are_earned(course: Course, beats: [Beat], at: Size) {
-  require is_performed(course, start, beats) and at < beats.size
-
-  spec had_prize = any earlier in 0..at { beats[earlier].peak >= course.branch }
-  spec wins_prize = not had_prize and beats[at].peak >= course.branch
-  spec gain = beats[at].after.motion.height() - beats[at].before.motion.height()
-  claim (beats[at].before.aim == :slow_down) == had_prize
-  claim if wins_prize { beats[at].mark == :helps }
-  claim if not wins_prize {
-    (beats[at].mark == :helps) == if had_prize { gain < 0 } else { gain > 0 }
-  }
-
-  if at > 0 { marks_are_earned(course, beats, at - 1) }
-}
 
 // Words with the same vowel pattern have the same effect from the same position.
 pub proof fn only_the_pattern_matters(course: Course, from: Position, one: Str, other: Str) {

@@ -24,6 +24,11 @@ test "after the branch, it's the letters that slow her that help" {
   expect marks(short.perform(top, "ORIGAMI")) == "++++++-"
 }
 
+test "swinging out to the branch a second time doesn't help" {
+  beats = short.perform(start, "BANANANA")
+  expect beats[7].peak >= short.branch and marks(beats) == "++++++--"
+}
+
 test "swinging high enough backward doesn't touch a branch that's in front" {
   beats = short.perform(start, "ANIMAL")
   expect end_of(beats, start).motion.height() == 360

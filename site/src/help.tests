@@ -28,3 +28,9 @@ test "the instructions open and close, and keys pressed in them don't reach the 
   tab.press("escape")
   expect not tab.is_visible(role(:dialog, "How to play")) and tab.value("Next word") == ""
 }
+
+test "the instructions say that the letter that wins the prize helps" {
+  tab = open_game()
+  tab.click("Help")
+  expect tab.has_text(role(:dialog), "The letter that wins the prize always helps.")
+}
