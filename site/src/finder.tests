@@ -1,5 +1,5 @@
 import test_tabs { BrowserTab, css, role }
-import ./helpers { enter, notice, open_game, queued_words }
+import ./helpers { choose, enter, height, notice, open_game, queued_words, wait_beats }
 
 with test_tabs
 
@@ -116,4 +116,22 @@ test "Space does to what's typed just what Enter does, wherever the caret is" {
     expected = after_key(tab, typed, 0, "enter")
     for lefts in 0..=typed.size { expect after_key(tab, typed, lefts, "space") == expected }
   }
+}
+
+test "a word of thirteen letters is refused, and can be mended" {
+  tab = open_game()
+  choose(tab, "Autumn Orchard")
+  enter(tab, "thunderstorms")
+  expect queued_words(tab).is_empty() and tab.value("Next word") == "THUNDERSTORMS"
+  expect notice(tab) == "THUNDERSTORMS isn't in her list."
+  tab.press("backspace")
+  tab.press("enter")
+  wait_beats(12)
+  expect queued_words(tab) == ["THUNDERSTORM"] and height(tab) == "43.9°"
+}
+
+test "pasting stops at a word that's too long" {
+  tab = open_game()
+  tab.paste("Next word", "banana neighborhoods animal ")
+  expect queued_words(tab) == ["BANANA"] and tab.value("Next word") == "NEIGHBORHOODS"
 }
