@@ -21,6 +21,15 @@ pub proof fn listed_words_are_capitals(word: Str) {
   prove are_capitals(all)
 }
 
+fn are_short(list: [Text]) -> Bool { list.all(word => word.size <= longest) }
+
+pub proof fn no_listed_word_is_longer(word: Str) {
+  require is_listed(word)
+  claim word.size <= 12
+
+  prove are_short(all)
+}
+
 // A search is the start of a word, in which these signs stand for any vowel and any consonant. She
 // faces right, so they point the way that she leans.
 pub table sign_of(lean: Lean) -> Str {
@@ -30,6 +39,10 @@ pub table sign_of(lean: Lean) -> Str {
 
 // Makes a search of whatever was typed. A comma and a full stop share their keys with the signs.
 pub fn tidy(typed: Str) -> Text {
+  // Whatever is cut short is still too long to be a word, so it can't pass for one.
+  spec kept = typed.bytes.count(letter => letter is 'A'..='Z' | 'a'..='z' | '<' | '>' | ',' | '.')
+  claim result.size == kept or longest < result.size < kept
+
   var search = ""
   for letter in typed.upper_ascii().replace(",", "<").replace(".", ">").chars {
     if letter is 'A'..='Z' | '<' | '>' and search.size < longest { search.push_char(letter) }

@@ -43,3 +43,15 @@ test "whatever is found begins with the rhythm that was sought" (leans: [Lean; 5
   expect matching(search).sorted()
     == all.filter(word => word.size >= 5 and rhythm_of(word)[..5] == leans[..])
 }
+
+test "tidying keeps the first 24 letters and signs, in order" (keys: List<u8>) {
+  (pressed, meant) = ("aEzQ<>,.", "AEZQ<><>")
+  var typed = "", expected = ""
+  for key in keys {
+    at = Int(key) % pressed.size
+    typed.add("{pressed[at..at + 1]}{if key > 127 { "-é" } else { "" }}")
+    expected.add(meant[at..at + 1])
+  }
+
+  expect tidy(typed) == expected.first_bytes(24)
+}
