@@ -13,7 +13,6 @@ It's written in Stet, whose pages are experimental. It has only been tried in Ch
 ## Open questions for the owner
 
 1. **Should a ride outlast a reload?** Only best rides are saved, and only once she has stepped off. So a player who queues a winning ride, and moves to another playground while she performs it, loses it at a reload, as does one who closes the tab. The alternative is to save each playground's queued words, or to save the score as soon as its last word is queued.
-2. **Should a word that's too long be refused?** The field keeps twelve letters and drops the rest, so typing THUNDERSTORMS queues THUNDERSTORM.
 
 ## How to play
 
@@ -33,7 +32,8 @@ It's written in Stet, whose pages are experimental. It has only been tried in Ch
 - The letter during which she first reaches the branch always helps, whatever it does to her height. Any other helps if it raises her height before the branch, or lowers it afterward. The rest hinder, including one that changes nothing.
 - Marks go by her height as it's shown, so a gain too small to show hinders. The last E of EVERYWHERE in the Autumn Orchard lifts her from 15.28° to 15.34°, and gets a cross.
 - She refuses a word if any of its letters would end with her height past 90°. Only the ends of beats count, so she can turn round at up to 92° in the middle of one, as in IDEOLOGUE, KALEIDOSCOPE, ABILITY at the Seaside.
-- The forecast goes by rhythm alone, so it's given for whatever is typed, even a word that's unlisted or used. It's for the word under the pointer or the arrow keys if there is one, though Space always queues what's typed.
+- The field holds up to 24 letters and signs. Her longest words have twelve, so anything longer matches nothing, gets no forecast and no signs, and is refused and left in the field to be mended.
+- The forecast goes by rhythm alone, so it's given for anything up to twelve letters, even a word that's unlisted or used. It's for the word under the pointer or the arrow keys if there is one, though Space always queues what's typed.
 - A word that's taken back can be used again, and each playground starts with every word unused.
 
 ## The signs under the chart
@@ -57,6 +57,7 @@ These are proved:
 - No ride finishes unless she has reached the branch, and is down to the height for stepping off. Once she has reached it, the first word that leaves her that low does finish the ride, and she steps off exactly when its last letter is over.
 - The picture is never told that she has the prize before the beat that reaches the branch, and always is after that beat.
 - A search finds exactly the listed words that start with its letters and signs, shortest first. A sign in a search means the lean that it was written for.
+- What's typed is never cut down to twelve letters or fewer, and no listed word is longer than that.
 - The beats that are forecast for a listed word are the ones that she'd perform if she accepted it.
 - Whenever the chart gives signs, following them lets her step off within 80 beats, however many the player takes before looking again. No sign takes her past 90° at any moment of its beat, and a word whose rhythm is what's typed and then the signs is never refused as too high.
 - There are no signs after a word or rhythm that's too high. The chart says that she could step off exactly when what's typed is safe, and leaves her low enough after the branch.
@@ -71,7 +72,7 @@ These are only tested:
 - The swing's arithmetic agrees with a separate, step-by-step simulation of Newton's law.
 - Every playground can be finished in par with its twelve ideas, and all but the first can be finished under par with other words. Par isn't the least possible.
 - Saved rides stay good. Tests hold a record of each playground's swing, goals and par, the word list, the arithmetic's rounding and the saved names, since changing any of those can void a saved ride or change its stars.
-- Tidying what's typed into a search, and the sentence that describes a forecast.
+- Which letters and signs are kept of what's typed, that more than twelve get no forecast and no signs, and the sentence that describes a forecast.
 - That there are signs: in every playground, from rest and after every first word, and along random rides wherever either lean keeps her within 90°.
 - That the signs stop as soon as she could step off.
 - That the prize comes away within a degree of the branch, on each playground's solution.

@@ -118,6 +118,14 @@ test "the page fits a small phone, even with a long word in the queue" {
     and not tab.overflows_horizontally(css(".desk"))
 }
 
+test "the page fits a small phone when the field is full of the widest letter" {
+  tab = open_game()
+  tab.resize(320, 640)
+  enter(tab, "w".repeat(30))
+  expect notice(tab) == "{"W".repeat(24)} isn't in her list."
+  expect not tab.overflows_horizontally(css("html, .desk, .feedback, .notice"))
+}
+
 test "the sound stays off once it has been turned off" {
   tab = open_game()
   expect tab.attribute("Sound", "aria-pressed") == "true"

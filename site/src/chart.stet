@@ -100,6 +100,7 @@ pub view Chart() {
     :step_off => "She could step off here."
     :too_high => "That's too high for her."
     :no_safe_way => "No safe way from here."
+    none => "That's too long to be one of her words."
   }
 
   <canvas

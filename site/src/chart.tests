@@ -218,3 +218,16 @@ test "there are no signs after what's too high for her, until it's cleared" {
   tab.hover(role(:option, "LEMON"))
   expect advice(tab) == "That's too high for her."
 }
+
+test "what's too long to be a word has no tiles and no signs" {
+  tab = open_game()
+  tab.paste("Next word", "cat neighborhood")
+  wait(100ms)
+  expect advice(tab).starts_with("Best next: ") and drawn_signs(tab, 15) != ""
+  tab.press_in("Next word", "s")
+  wait(100ms)
+  expect advice(tab) == "That's too long to be one of her words."
+  for column in 0..20 {
+    expect (tab.color_at(css("#chart"), tile_x(column), 137.0).a > 0) == (column < 3)
+  }
+}

@@ -13,7 +13,7 @@ input, form button { height: 2.75rem }
 
 /* This keeps room for two lines, so that the words below don't move under the pointer. */
 .feedback { flex: none; min-height: 2.7em; font-size: 0.9rem; line-height: 1.35 }
-.notice { color: var(--hinders) }
+.notice { color: var(--hinders); overflow-wrap: anywhere }
 
 .keys { display: flex; flex-wrap: wrap; gap: 6px }
 .keys .back, .keys .forward { flex: auto; border: 0; font-weight: 700 }

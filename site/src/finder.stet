@@ -133,7 +133,9 @@ view RhythmKeys() {
 view Feedback() {
   <div class="feedback">
     <p class="notice" role="alert">{game.notice}</p>
-    if game.notice.is_empty() {
+    if game.is_overlong {
+      <p>"Her longest words have twelve letters."</p>
+    } else if game.notice.is_empty() {
       if game.current.is_finished() {
         <p>"That will do it. She'll step off when she gets to the end."</p>
       } else if game.draft.is_empty() and game.guidance == :no_safe_way {

@@ -111,8 +111,9 @@ test "Space does to what's typed just what Enter does, wherever the caret is" {
   set_time_limit(120s)
   tab = open_game()
 
-  // These are a word of two words, a word that isn't, no word at all, a rhythm, and nothing.
-  for typed in ["CATNAP", "EMU", "CATZ", "A<>", ""] {
+  // These are a word of two words, a word that isn't, no word at all, a rhythm, nothing, and a word
+  // with a letter too many.
+  for typed in ["CATNAP", "EMU", "CATZ", "A<>", "", "NEIGHBORHOODS"] {
     expected = after_key(tab, typed, 0, "enter")
     for lefts in 0..=typed.size { expect after_key(tab, typed, lefts, "space") == expected }
   }
@@ -134,4 +135,31 @@ test "pasting stops at a word that's too long" {
   tab = open_game()
   tab.paste("Next word", "banana neighborhoods animal ")
   expect queued_words(tab) == ["BANANA"] and tab.value("Next word") == "NEIGHBORHOODS"
+}
+
+test "more than twelve letters or signs match nothing, and get no forecast" {
+  tab = open_game()
+  tab.type("Next word", each("neighborhood", "><<>>><>><<>"))
+  expect listed(tab) == ["NEIGHBORHOOD"] and forecast_shown(tab) != ""
+  tab.hover(role(:option, "NEIGHBORHOOD"))
+  tab.click("> any consonant")
+  expect tab.value("Next word").size == 13 and listed(tab).is_empty()
+  expect tab.texts(css(".feedback p")) == ["", "Her longest words have twelve letters."]
+  tab.press_in("Next word", "backspace")
+  expect listed(tab) == ["NEIGHBORHOOD"] and forecast_shown(tab) != ""
+}
+
+test "Enter, Space and Queue all refuse a word that's too long, and leave it in the field" {
+  tab = open_game()
+  word = each("NEIGHBORHOODS", "NEIGHBORHOODTHUNDERSTORM")
+  tab.type("Next word", word)
+  tab.press("down")
+  match each("enter", "space", "Queue") {
+    "Queue" => tab.click("Queue")
+    key => tab.press(key)
+  }
+
+  expect queued_words(tab).is_empty() and tab.value("Next word") == word
+  expect tab.texts(css(".feedback p"))
+    == ["{word} isn't in her list.", "Her longest words have twelve letters."]
 }

@@ -1,7 +1,7 @@
 // The state of the game, and everything that the player can do to it.
 import storage
 import ./course { Position, start }
-import ./forecast
+import ./forecast { Guidance }
 import ./performance { Performance, beat_ms }
 import ./playgrounds { Place }
 import ./progress { Progress }
@@ -49,10 +49,18 @@ pub live position: Position = if @letters_done == 0 {
   @beats[@letters_done - 1].after
 }
 
-// The word that's being tried out, and what it would do.
-pub live draft: Text = if @current.is_finished() { "" } else { @browsed else @search }
+pub live is_overlong = words.is_overlong(@search)
+
+// The word that's being tried out, and what it would do. What's too long to be a word gets no
+// forecast and no signs.
+pub live draft: Text = if @current.is_finished() or @is_overlong {
+  ""
+} else {
+  @browsed else @search
+}
+
 pub live draft_beats = forecast.beats_of(@current, @draft)
-pub live guidance = forecast.guidance(@current, @draft)
+pub live guidance: Guidance? = if @is_overlong { none } else { forecast.guidance(@current, @draft) }
 
 task keep_time {
   run while @is_playing

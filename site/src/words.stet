@@ -4,7 +4,10 @@ import ./rhythm { Lean, lean_of }
 const source: Str = embed "words.txt"
 
 pub const all: List<Text> = source.words().list().map(word => Text(word))
-pub const longest = 12
+const longest = 12
+
+// The field holds more than any word, so that one that's too long can be seen and mended.
+const longest_search = 24
 
 pub fn is_listed(word: Str) -> Bool { all.has(word) }
 
@@ -37,18 +40,36 @@ pub table sign_of(lean: Lean) -> Str {
   :forward => ">"
 }
 
-// Makes a search of whatever was typed. A comma and a full stop share their keys with the signs.
+// What a typed byte is in a search, if anything. A comma and a full stop share their keys with the
+// signs.
+fn meaning_of(key: u8) -> u8? {
+  match key {
+    'A'..='Z' => key
+    'a'..='z' => key - 'a' + 'A'
+    '<' | ',' => '<'
+    '>' | '.' => '>'
+    else => none
+  }
+}
+
+// Makes a search of whatever was typed.
 pub fn tidy(typed: Str) -> Text {
   // Whatever is cut short is still too long to be a word, so it can't pass for one.
   spec kept = typed.bytes.count(letter => letter is 'A'..='Z' | 'a'..='z' | '<' | '>' | ',' | '.')
   claim result.size == kept or longest < result.size < kept
 
   var search = ""
-  for letter in typed.upper_ascii().replace(",", "<").replace(".", ">").chars {
-    if letter is 'A'..='Z' | '<' | '>' and search.size < longest { search.push_char(letter) }
+  for key in typed.bytes {
+    if meaning_of(key) is some(letter) and search.size < longest_search { search.push(letter) }
   }
 
   search
+}
+
+pub fn is_overlong(search: Str) -> Bool {
+  claim result == (search.size > 12)
+
+  search.size > longest
 }
 
 pub fn rhythm_sought(search: Str) -> List<Lean> {

@@ -24,7 +24,7 @@ test "typing is tidied into capitals and signs" {
   expect tidy(" moon-Beam 2!") == "MOONBEAM"
   expect tidy("r,,.><") == "R<<>><"
   expect tidy("é🙂") == ""
-  expect tidy("abcdefghijklmnop") == "ABCDEFGHIJKL"
+  expect tidy("abcdefghijklmnopqrstuvwxyz") == "ABCDEFGHIJKLMNOPQRSTUVWX"
 }
 
 test "a search finds the words that start with it, shortest first" {
