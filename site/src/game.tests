@@ -1,6 +1,6 @@
 import random
-import test_tabs { BrowserTab, css, role }
-import ./helpers { choose, enter, height, notice, open_game, queued_words, wait_beats }
+import test_tabs { BrowserTab, css, role, wait }
+import ./helpers { choose, enter, height, marks, notice, open_game, queued_words, wait_beats }
 import ./ride { Ride, ride_of }
 
 with test_tabs
@@ -42,6 +42,75 @@ test "once the queued words will finish the ride, she takes no more" {
   enter(tab, "cat")
   expect notice(tab) == "She has all the words she needs."
   expect queued_words(tab) == ["BANANA", "OPERA"]
+}
+
+fn title(tab: BrowserTab) -> Text { tab.texts(css(".desk h2")).join("") }
+
+fn garden_stars(tab: BrowserTab) -> Text { tab.texts(css("[role=tab] .stars"))[0] }
+
+test "a winning ride that was left behind outlasts a reload, and scores once she has stepped off" {
+  tab = open_game()
+  tab.paste("Next word", "banana animal ")
+  wait_beats(3)
+  choose(tab, "School Yard")
+  enter(tab, "fantastic")
+  wait_beats(9)
+
+  tab.reload()
+  expect title(tab) == "School Yard" and height(tab) == "41.6°" and marks(tab) == ["✓".repeat(9)]
+  enter(tab, "fantastic")
+  expect notice(tab) == "FANTASTIC has been used, and words can't be repeated."
+  expect garden_stars(tab) == "☆☆☆"
+
+  choose(tab, "Back Garden")
+  expect tab.texts(css(".tile.now")) == ["B"] and marks(tab) == ["", ""]
+  wait_beats(11)
+  expect garden_stars(tab) == "☆☆☆"
+  wait(600ms)
+  expect garden_stars(tab) == "★★★" and tab.is_visible("Right on par!")
+
+  tab.reload()
+  expect title(tab) == "School Yard" and queued_words(tab) == ["FANTASTIC"]
+  expect tab.value("Next word") == ""
+  choose(tab, "Back Garden")
+  expect queued_words(tab).is_empty() and garden_stars(tab) == "★★★"
+}
+
+test "after a reload she takes up from the start of the word that she was on" {
+  tab = open_game()
+  choose(tab, "Midnight Oak")
+  tab.paste("Next word", "queueing dragonfly screeching ")
+  tab.click("Take back")
+  wait_beats(11)
+  expect tab.texts(css(".tile.now")) == ["G"]
+  first_marks = marks(tab)[0]
+
+  tab.reload()
+  expect title(tab) == "Midnight Oak" and queued_words(tab) == ["QUEUEING", "DRAGONFLY"]
+  expect marks(tab) == [first_marks, ""] and first_marks.char_count() == 8
+  expect tab.texts(css(".tile.now")) == ["D"] and height(tab) == "31.4°"
+  wait_beats(8)
+  expect tab.texts(css(".tile.now")) == ["Y"]
+  wait(600ms)
+  expect tab.count(css(".tile.now")) == 0 and height(tab) == "54.6°"
+
+  tab.click("Start over")
+  tab.reload()
+  expect title(tab) == "Back Garden"
+  choose(tab, "Midnight Oak")
+  expect queued_words(tab).is_empty()
+}
+
+test "two windows in different playgrounds keep each other's words" {
+  (one, other) = (open_game(), open_game())
+  enter(one, "moon")
+  choose(other, "School Yard")
+  enter(other, "pencil")
+  one.reload()
+  choose(one, "Back Garden")
+  expect queued_words(one) == ["MOON"]
+  choose(one, "School Yard")
+  expect queued_words(one) == ["PENCIL"]
 }
 
 // The swing's rules are proved, so this model borrows them. It checks the page's bookkeeping: which
