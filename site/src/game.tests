@@ -114,32 +114,62 @@ test "two windows in different playgrounds keep each other's words" {
 }
 
 // The swing's rules are proved, so this model borrows them. It checks the page's bookkeeping: which
-// words each playground has, how many of them she has performed, and the best score.
-data Visit { queued: List<Text> = [], performed: Int = 0, fewest: Int? = none }
+// words each playground has, how many letters she has performed, and the best score.
+data Visit {
+  queued: List<Text> = [],
+  performed: Int = 0,
+  // She has stepped off after these very words, though they may be playing again.
+  is_scored: Bool = false,
+  fewest: Int? = none,
+}
+
 data Model { here: Place = :garden, visits: List<Visit> = [Visit {}, Visit {}] }
 
-type Step = say(Text) | perform | take_back | start_over | watch_again | switch | reload
+type Step = say(Text) | perform(beats: Int) | take_back | start_over | watch_again | switch | reload
+
+fn Visit.letters(self) -> Int { @queued.sum(word => word.size) }
+
+fn Visit.after_reload(self) -> Visit {
+  if @is_scored { return Visit { fewest: @fewest } }
+  var performed = 0
+  for word in @queued {
+    if performed + word.size > @performed { break }
+    performed += word.size
+  }
+
+  Visit { ..self, performed }
+}
 
 fn Model.ride(self, queued: [Text]) -> Ride? { ride_of(playgrounds.at(@here).course, queued) }
 
-fn Model.has_stepped_off(self) -> Bool {
-  visit = @visits[Int(@here)]
-  visit.performed == visit.queued.size and @ride(visit.queued)?.is_finished() == true
+fn Model.is_off(self, visit: Visit) -> Bool {
+  visit.performed == visit.letters() and @ride(visit.queued)?.is_finished() == true
 }
+
+fn Model.opening_place(self) -> Place {
+  if not @visits[Int(@here)].queued.is_empty() { return @here }
+  Place.all[@visits.find_where(visit => visit.fewest is none) else @visits.size]
+}
+
+fn marked_letters(tab: BrowserTab) -> Int { tab.count(css(".tile.helps, .tile.hinders")) }
 
 // Takes the step on the page and in the model, unless the page has no control for it just now.
 fn Model.take_step(edit self, tab: BrowserTab, step: Step) {
-  is_off = @has_stepped_off()
   var visit = @visits[Int(@here)]
+  is_off = @is_off(visit)
   match step {
     :say(word) => if not is_off {
       enter(tab, word)
       if @ride(visit.queued + [word]) is not none { visit.queued.push(word) }
     }
-    :perform => {
-      wait_beats(visit.queued[visit.performed..].sum(word => word.size) + 1)
-      visit.performed = visit.queued.size
-      if @ride(visit.queued)?.is_finished() == true {
+    :perform(beats) => {
+      // With so few frames, she may be a letter either side of where the time would put her.
+      wait_beats(min(beats, visit.letters() - visit.performed + 1))
+      (due, seen) = (visit.performed + beats, marked_letters(tab))
+      expect min(due - 1, visit.letters()) <= seen <= min(due + 1, visit.letters())
+      visit.performed = seen
+      if @is_off(visit) {
+        visit.is_scored = true
         visit.fewest = min(visit.queued.size, visit.fewest else visit.queued.size)
       }
     }
@@ -159,23 +189,28 @@ fn Model.take_step(edit self, tab: BrowserTab, step: Step) {
     }
     :reload => {
       tab.reload()
+      @visits = @visits.map(other => other.after_reload())
+      expect title(tab) == playgrounds.at(@opening_place()).title
       choose(tab, playgrounds.at(@here).title)
-      for edit other in @visits { other = Visit { fewest: other.fewest } }
       return
     }
   }
 
-  visit.performed = min(visit.performed, visit.queued.size)
+  if visit.queued != @visits[Int(@here)].queued { visit.is_scored = false }
+  visit.performed = min(visit.performed, visit.letters())
   @visits[Int(@here)] = visit
 }
 
 fn Model.expect_shown(self, tab: BrowserTab) {
   visit = @visits[Int(@here)]
-  performed = @ride(visit.queued[..visit.performed]) else panic("a word was refused")
+  ride = @ride(visit.queued) else panic("a word was refused")
+  performed = ride.beats()[..visit.performed]
   expect queued_words(tab) == visit.queued
-  expect height(tab) == degrees(performed.end().motion.height())
-  expect tab.count(css(".tile.helps, .tile.hinders")) == performed.beats().size
-  expect tab.count(css(".result")) == if @has_stepped_off() { 1 } else { 0 }
+  expect height(tab) == degrees(performed.last()?.after.motion.height() else 0)
+  expect marks(tab).join("")
+    == performed.map(beat => if beat.mark == :helps { "✓" } else { "✕" }).join("")
+  expect marked_letters(tab) == visit.performed
+  expect tab.count(css(".result")) == if @is_off(visit) { 1 } else { 0 }
 
   shown = tab.texts(css("[role=tab] .stars"))
   for at, par in [2, 3] {
@@ -198,11 +233,12 @@ fn Model.choose_step(self, roll: Int) -> Step {
   match roll {
     0..=6 => :say(useful.first_where(word => not @visits[Int(@here)].queued.has(word)) else spare)
     7 => :say(spare)
-    8..=11 => :perform
+    8..=11 => :perform(100)
     12 => :take_back
     13 => :start_over
     14..=15 => :watch_again
     16..=18 => :switch
+    19..=21 => :perform(4)
     else => :reload
   }
 }
@@ -213,7 +249,7 @@ test "rides and scores in two playgrounds agree with a plain model, whatever the
   tab.set_frame_rate(2)
   var model = Model {}, dice = random.new(each(1, 2, 3))
   for _ in 0..60 {
-    model.take_step(tab, model.choose_step(dice.below(20)))
+    model.take_step(tab, model.choose_step(dice.below(25)))
     model.expect_shown(tab)
   }
 
