@@ -10,17 +10,13 @@ A word game in a web page. A girl on a swing has nobody to push her, so she perf
 
 It's written in Stet, whose pages are experimental. It has only been tried in Chromium.
 
-## Open questions for the owner
-
-1. **Should a ride outlast a reload?** Only best rides are saved, and only once she has stepped off. So a player who queues a winning ride, and moves to another playground while she performs it, loses it at a reload, as does one who closes the tab. The alternative is to save each playground's queued words, or to save the score as soon as its last word is queued.
-
 ## How to play
 
 - Type a word and press Enter or Space, or pick one from the list. She knows about 3,200.
 - The chart shows what a word would do before you queue it, and then a rhythm that would suit her next.
 - To search by rhythm, type `<` for any vowel and `>` for any consonant. A comma and a full stop work too.
 - **Take back**, or Backspace in the empty field, removes the last word. **Hint** gives away one word.
-- Par or better earns three stars, and up to two over earns two. Your best rides are saved in the browser. An unfinished one lasts until you reload.
+- Par or better earns three stars, and up to two over earns two. Your best rides and your unfinished ones are saved in the browser.
 
 ## Where the brief was silent
 
@@ -35,6 +31,16 @@ It's written in Stet, whose pages are experimental. It has only been tried in Ch
 - The field holds up to 24 letters and signs. Her longest words have twelve, so anything longer matches nothing, gets no forecast and no signs, and is refused and left in the field to be mended.
 - The forecast goes by rhythm alone, so it's given for anything up to twelve letters, even a word that's unlisted or used. It's for the word under the pointer or the arrow keys if there is one, though Space always queues what's typed.
 - A word that's taken back can be used again, and each playground starts with every word unused.
+
+## What's saved
+
+- Each playground's queued words are saved whenever they change. What's typed in the field isn't.
+- After a reload she takes up from the start of the word that she was on, or waits if she had done them all. She performs only in the playground on show.
+- A score counts only once she has stepped off. That ride then doesn't come back, even if it was being watched again. Taking back one of its words makes it an unfinished ride again.
+- The page opens at the playground that was last on show, if that has words waiting. Otherwise it opens at the first that has no score, or the Back Garden if they all have one. A window that's reloaded goes by the playground that it last chose or played, and a new one by the last in any window.
+- A saved ride comes back as far as the first word that she'd refuse. One that can't be read is dropped, and costs no score and no other ride.
+- Windows that play different playgrounds keep each other's words. In the same playground, the later change of words wins, and performing or stepping off doesn't undo it. A window doesn't see another's changes to a playground that it has already shown until it's reloaded.
+- If the browser won't save her words, the page says so once, and the game goes on. If it won't save a score, the ride comes back, so that it can score then.
 
 ## The signs under the chart
 
@@ -63,6 +69,8 @@ These are proved:
 - There are no signs after a word or rhythm that's too high. The chart says that she could step off exactly when what's typed is safe, and leaves her low enough after the branch.
 - A hint is the start of the playground's solution, and gives away at most one word that the player hasn't queued in its place.
 - Saved words count as a score exactly when they make a ride that finishes in that playground, and the score is how many there are. Recording a finished ride makes it the best unless there's one as good, and leaves the other playgrounds alone. A ride that doesn't finish isn't recorded.
+- What's kept of an unfinished ride gives back the same words, marks and heights. She's at the start of the word that she was on, or at the end if she had done them all, so no letter is skipped.
+- Any saved words come back exactly as far as the first that she'd refuse, and never with her already off the swing.
 - Par or better is three stars, up to two over is two, and any more is one.
 
 The proofs take the swing's arithmetic as given: its motion, its height, and how far it gets during a beat. They say nothing of numbers large enough to overflow, which are far beyond any playground's. Overflow and indexes are checked at run time. The proofs also stop at the rules' functions, so which of those a control calls, and what's drawn from the answers, is only tested.
@@ -76,7 +84,8 @@ These are only tested:
 - That there are signs: in every playground, from rest and after every first word, and along random rides wherever either lean keeps her within 90°.
 - That the signs stop as soon as she could step off.
 - That the prize comes away within a degree of the branch, on each playground's solution.
-- The page itself: that the game's clock keeps real time, its controls, every playground's goals, and that the ride on show belongs to the chosen playground. A random player's rides and scores in two playgrounds are compared with a plain model. That covers taking back, changing playground, reloading, and saving a score only once she has stepped off.
+- The page itself: that the game's clock keeps real time, its controls, every playground's goals, and that the ride on show belongs to the chosen playground. A random player's rides and scores in two playgrounds are compared with a plain model. That covers taking back, changing playground, reloading partway through a word, which playground opens, and saving a score only once she has stepped off.
+- Writing rides to the browser and reading them back, including with two windows, damaged rides and full storage.
 - That Space does what Enter does to a typed word, wherever the caret is.
 - That the first screen has room for its parts, with the browser's text at 16 to 40 pixels, in six sizes of window.
 - The canvases, by sample pixels. The swing, the prize, the wave and the chart's two goals are read back in every playground, and the signs at the Back Garden and the Midnight Oak. Marks, letters and the speech balloon are read back in the Back Garden. The wording of the chart's goal labels is tested, but not read from its pixels.
@@ -89,14 +98,15 @@ It's all in site/src.
 
 | Part | Files |
 |-|-|
-| The rules, which have no vars or views | rhythm, swing, course, ride, performance, words, playgrounds, forecast, progress, tune |
-| The state | game |
+| The rules, which have no vars or views | rhythm, swing, course, ride, performance, bookmark, words, playgrounds, forecast, progress, tune |
+| The state | game, saving |
 | The views | app, finder, queue, goals, scores, help, sound |
 | The canvases | scene and chart, drawn with acting, rig, girl, backdrop, trees, prizes, themes, ink and geometry |
 
 The page uses Stet's look, icons, tabs, dialog and toasts. It leaves these parts:
 
 - **The combobox's ready-made view.** Its list either floats over the page, or stays open with an option already chosen, so that Enter could queue a word that wasn't typed. The finder uses the combobox's `choices` for its keys, under a list of its own.
+- **storage's slots and records, for unfinished rides.** One slot would let damage to a ride cost the others, and records aren't there until a moment after the page opens. So each ride has its own key in `Storage`.
 - **extra/undo.** A ride is a list of words, so taking one back only shortens it.
 - **extra/sortable.** She starts on a word as soon as it's queued, so the queue can't be reordered.
 - **Shortcuts.** Every letter key belongs to the word field.

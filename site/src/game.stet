@@ -1,11 +1,13 @@
 // The state of the game, and everything that the player can do to it.
 import storage
+import widgets/toasts
 import ./course { Position, start }
 import ./forecast { Guidance }
 import ./performance { Performance, beat_ms }
 import ./playgrounds { Place }
 import ./progress { Progress }
 import ./ride { Refusal, highest }
+import ./saving
 import ./swing { degrees }
 import ./words
 
@@ -14,9 +16,8 @@ live saved = storage.slot("pumping-the-swing", Progress {})
 // The fewest words that other playground has been finished with, in the playgrounds' order.
 pub live scores = Place.all.map(other => @saved.value.fewest(other))
 
-// The page opens at the first playground that hasn't been finished.
-pub var place = Place.all.first_where(other => @scores[Int(other)] is none) else Place.garden
-pub var show = Performance(playgrounds.at(@place).course)
+pub var place = opening_place()
+pub var show = saving.load_ride(@place)
 
 // The rides that were left in other playgrounds, to come back to.
 var parked = Map<Place, Performance>()
@@ -29,6 +30,9 @@ var browsed: Text? = none
 
 // Why the last word was refused, until the player does something else.
 pub var notice = ""
+
+// Whether the last change of words was saved, so that a run of failures gets just one warning.
+var was_saved = true
 
 pub live playground = playgrounds.at(@place)
 
@@ -68,25 +72,44 @@ task keep_time {
   var last_frame = await next_frame_ms()
   loop {
     now = await next_frame_ms()
+    words_done = @show.words_done()
 
     // A hidden tab gets no frames. Counting a long gap as one beat means that no letter is skipped.
     @show.advance(min(now - last_frame, beat_ms).to_size_clamped())
     last_frame = now
-    if @show.has_stepped_off() { record_score() }
+    if @show.words_done() != words_done { finish_word() }
   }
 }
 
-fn record_score() {
-  (here, queued) = (@place, @current.words())
-  @saved.change(it => it.record(here, queued))
+fn finish_word() {
+  if @show.has_stepped_off() {
+    (here, queued) = (@place, @current.words())
+    @saved.change(it => it.record(here, queued))
+
+    // A ride whose score couldn't be saved is kept, so that it can score after a reload.
+    if @saved.has_failed { return }
+  }
+
+  saving.save_progress(@place, @show)
+}
+
+// The playground that was last on show, if it has words waiting, or else the first that hasn't been
+// finished.
+fn opening_place() -> Place {
+  if saving.load_place() is some(last) and not saving.load_ride(last).ride.turns.is_empty() {
+    return last
+  }
+
+  Place.all.first_where(other => @scores[Int(other)] is none) else Place.garden
 }
 
 pub fn go_to(next: Place) {
   @parked[@place] = @show
   @place = next
-  @show = @parked.get(next) else Performance(playgrounds.at(next).course)
+  @show = @parked.get(next) else saving.load_ride(next)
   @search = ""
   @notice = ""
+  saving.save_place(next)
 }
 
 pub fn watch_again() { @show.rewind() }
@@ -134,6 +157,7 @@ pub fn queue(word: Str) {
 
   @search = ""
   @notice = ""
+  save_words()
 }
 
 fn explain(refusal: Refusal, word: Str) -> Text {
@@ -153,6 +177,21 @@ pub fn start_over() {
 }
 
 fn keep_first(count: Size) {
-  @show.keep_first(count)
   @notice = ""
+
+  // Backspace with nothing to take back is no change, so it mustn't wipe out another window's
+  // words.
+  if count >= @current.turns.size { return }
+  @show.keep_first(count)
+  save_words()
+}
+
+fn save_words() {
+  saving.save_place(@place)
+  is_saved = saving.save_ride(@place, @show)
+  if @was_saved and not is_saved {
+    toasts.show("This browser wouldn't save her words, so a reload would lose them.", kind: :error)
+  }
+
+  @was_saved = is_saved
 }

@@ -1,6 +1,8 @@
 import random
 import test_tabs { BrowserTab, css, role, wait }
-import ./helpers { choose, enter, height, marks, notice, open_game, queued_words, wait_beats }
+import ./helpers {
+  choose, enter, height, marks, notice, open_game, queued_words, stars_shown, title, wait_beats,
+}
 import ./ride { Ride, ride_of }
 
 with test_tabs
@@ -44,10 +46,6 @@ test "once the queued words will finish the ride, she takes no more" {
   expect queued_words(tab) == ["BANANA", "OPERA"]
 }
 
-fn title(tab: BrowserTab) -> Text { tab.texts(css(".desk h2")).join("") }
-
-fn garden_stars(tab: BrowserTab) -> Text { tab.texts(css("[role=tab] .stars"))[0] }
-
 test "a winning ride that was left behind outlasts a reload, and scores once she has stepped off" {
   tab = open_game()
   tab.paste("Next word", "banana animal ")
@@ -60,20 +58,20 @@ test "a winning ride that was left behind outlasts a reload, and scores once she
   expect title(tab) == "School Yard" and height(tab) == "41.6°" and marks(tab) == ["✓".repeat(9)]
   enter(tab, "fantastic")
   expect notice(tab) == "FANTASTIC has been used, and words can't be repeated."
-  expect garden_stars(tab) == "☆☆☆"
+  expect stars_shown(tab)[0] == "☆☆☆"
 
   choose(tab, "Back Garden")
   expect tab.texts(css(".tile.now")) == ["B"] and marks(tab) == ["", ""]
   wait_beats(11)
-  expect garden_stars(tab) == "☆☆☆"
+  expect stars_shown(tab)[0] == "☆☆☆"
   wait(600ms)
-  expect garden_stars(tab) == "★★★" and tab.is_visible("Right on par!")
+  expect stars_shown(tab)[0] == "★★★" and tab.is_visible("Right on par!")
 
   tab.reload()
   expect title(tab) == "School Yard" and queued_words(tab) == ["FANTASTIC"]
   expect tab.value("Next word") == ""
   choose(tab, "Back Garden")
-  expect queued_words(tab).is_empty() and garden_stars(tab) == "★★★"
+  expect queued_words(tab).is_empty() and stars_shown(tab)[0] == "★★★"
 }
 
 test "after a reload she takes up from the start of the word that she was on" {
@@ -107,8 +105,7 @@ test "two windows in different playgrounds keep each other's words" {
   choose(other, "School Yard")
   enter(other, "pencil")
   one.reload()
-  choose(one, "Back Garden")
-  expect queued_words(one) == ["MOON"]
+  expect title(one) == "Back Garden" and queued_words(one) == ["MOON"]
   choose(one, "School Yard")
   expect queued_words(one) == ["PENCIL"]
 }
@@ -212,7 +209,7 @@ fn Model.expect_shown(self, tab: BrowserTab) {
   expect marked_letters(tab) == visit.performed
   expect tab.count(css(".result")) == if @is_off(visit) { 1 } else { 0 }
 
-  shown = tab.texts(css("[role=tab] .stars"))
+  shown = stars_shown(tab)
   for at, par in [2, 3] {
     expect shown[at] == match @visits[at].fewest.map(fewest => fewest - par) {
       none => "☆☆☆"

@@ -34,6 +34,11 @@ pub fn marks(tab: BrowserTab) -> List<Text> {
   })
 }
 
+pub fn title(tab: BrowserTab) -> Text { tab.texts(css(".desk h2")).join("") }
+
+// Each playground's stars, as in "★★☆".
+pub fn stars_shown(tab: BrowserTab) -> List<Text> { tab.texts(css("[role=tab] .stars")) }
+
 pub fn height(tab: BrowserTab) -> Text { tab.texts(css(".height b")).join("") }
 
 pub fn notice(tab: BrowserTab) -> Text { tab.texts(css(".notice")).join("") }

@@ -16,6 +16,19 @@ pub fn Performance.new(take course: Course) -> Performance {
   Performance { ride: Ride(course), elapsed_ms: 0 }
 }
 
+// She's at the start of the word after the first `words_done`, or waiting if there's none. A ride
+// that finishes always has its last word to come, since it only scores as she steps off.
+pub fn Performance.resume(ride: Ride, words_done: Size) -> Performance {
+  spec most = if ride.is_finished() { ride.turns.size - 1 } else { ride.turns.size }
+  claim identical(result.ride, ride)
+  claim result.elapsed_ms == ms_after(ride, min(words_done, most))
+  claim not result.has_stepped_off()
+
+  count = min(words_done, ride.turns.size - if ride.is_finished() { 1 } else { 0 })
+  elapsed_ms = letters_in(ride.turns[..count]) * beat_ms
+  Performance { ride, elapsed_ms }
+}
+
 pub fn Performance.letters_done(self) -> Int {
   claim result * 600 <= @elapsed_ms < (result + 1) * 600
 
@@ -23,8 +36,23 @@ pub fn Performance.letters_done(self) -> Int {
 }
 
 // When the first `count` words are over.
-spec fn ms_after(ride: Ride, count: Int) -> Int {
+pub spec fn ms_after(ride: Ride, count: Int) -> Int {
   ride.turns[..count].sum(turn => turn.word.size) * beat_ms
+}
+
+pub fn Performance.words_done(self) -> Size {
+  claim result <= @ride.turns.size and ms_after(@ride, result) <= @elapsed_ms
+  claim result == @ride.turns.size or @elapsed_ms < ms_after(@ride, result + 1)
+
+  var left = @elapsed_ms
+  for at, turn in @ride.turns {
+    invariant left == @elapsed_ms - ms_after(@ride, at) and left >= 0
+
+    if left < turn.word.size * beat_ms { return at }
+    left -= turn.word.size * beat_ms
+  }
+
+  @ride.turns.size
 }
 
 pub fn Performance.is_playing(self) -> Bool {

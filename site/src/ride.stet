@@ -125,13 +125,14 @@ pub spec fn is_made_of(ride: Ride, course: Course, queued: [Text]) -> Bool {
     and every at in 0..queued.size { ride.turns[at].word == queued[at] }
 }
 
-// The ride that these words make, or none if she'd refuse one of them.
-pub fn ride_of(course: Course, queued: [Text]) -> Ride? {
-  claim if result is some(made) { is_made_of(made, course, queued) }
+// The ride that these words make, as far as the first that she'd refuse.
+pub fn ride_until_refused(course: Course, queued: [Text]) -> Ride {
+  claim result.turns.size <= queued.size and is_made_of(result, course, queued[..result.turns.size])
+  claim if result.turns.size < queued.size { result.refusal(queued[result.turns.size]) is not none }
 
-  // Whatever ride was played, its words make that same ride again. Saved scores rest on this.
+  // Whatever ride was played, its words make that same ride again. All that's saved rests on this.
   claim every played: Ride {
-    if is_made_of(played, course, queued) { result is some(made) and made.turns == played.turns }
+    if is_made_of(played, course, queued) { result.turns == played.turns }
   }
 
   var ride = Ride(course)
@@ -141,10 +142,21 @@ pub fn ride_of(course: Course, queued: [Text]) -> Ride? {
       if is_made_of(played, course, queued) { ride.turns == played.turns[..at] }
     }
 
-    ride.add(word) catch _ { return none }
+    ride.add(word) catch _ { return ride }
   }
 
   ride
+}
+
+// The ride that these words make, or none if she'd refuse one of them.
+pub fn ride_of(course: Course, queued: [Text]) -> Ride? {
+  claim if result is some(made) { is_made_of(made, course, queued) }
+  claim every played: Ride {
+    if is_made_of(played, course, queued) { result is some(made) and made.turns == played.turns }
+  }
+
+  ride = ride_until_refused(course, queued)
+  if ride.turns.size == queued.size { ride } else { none }
 }
 
 // Nobody finishes without having got to the branch, or while she's still swinging too high.
