@@ -4,7 +4,7 @@ A word game in a web page. A girl on a swing has nobody to push her, so she perf
 
     stet run --watch    # serves it at http://127.0.0.1:8080
     stet test           # runs the tests, which need Node 22.15 or later, and Chromium
-    stet test --scripts # also checks the layout with large text, which needs Python 3.10 or later
+    stet test --scripts # also checks large text and a reopened ride, which needs Python 3.10 or later
     stet prove          # proves the claims
     stet release        # writes the site to site/dist
 
@@ -35,7 +35,7 @@ It's written in Stet, whose pages are experimental. It has only been tried in Ch
 ## What's saved
 
 - Each playground's queued words are saved whenever they change. What's typed in the field isn't.
-- After a reload she takes up from the start of the word that she was on, or waits if she had done them all. She performs only in the playground on show.
+- After a reload she takes up from the start of the word that she was on, or waits if she had done them all. She performs only in the playground on show, and her tune is silent until the first click or key press.
 - A score counts only once she has stepped off. That ride then doesn't come back, even if it was being watched again. Taking back one of its words makes it an unfinished ride again.
 - The page opens at the playground that was last on show, if that has words waiting. Otherwise it opens at the first that has no score, or the Back Garden if they all have one. A window that's reloaded goes by the playground that it last chose or played, and a new one by the last in any window.
 - A saved ride comes back as far as the first word that she'd refuse. One that can't be read is dropped, and costs no score and no other ride.
@@ -86,6 +86,7 @@ These are only tested:
 - That the prize comes away within a degree of the branch, on each playground's solution.
 - The page itself: that the game's clock keeps real time, its controls, every playground's goals, and that the ride on show belongs to the chosen playground. A random player's rides and scores in two playgrounds are compared with a plain model. That covers taking back, changing playground, reloading partway through a word, which playground opens, and saving a score only once she has stepped off.
 - Writing rides to the browser and reading them back, including with two windows, damaged rides and full storage.
+- That a ride of over 2,000 words comes back whole, and that no notes pile up before the first key press.
 - That Space does what Enter does to a typed word, wherever the caret is.
 - That the first screen has room for its parts, with the browser's text at 16 to 40 pixels, in six sizes of window.
 - The canvases, by sample pixels. The swing, the prize, the wave and the chart's two goals are read back in every playground, and the signs at the Back Garden and the Midnight Oak. Marks, letters and the speech balloon are read back in the Back Garden. The wording of the chart's goal labels is tested, but not read from its pixels.

@@ -22,6 +22,11 @@ task accompany {
 }
 
 fn play(note: Note) {
+  // A saved ride starts by itself, and notes from before that first press would all sound with it.
+  if window.supports("UserActivation") and not window.navigator.user_activation.has_been_active {
+    return
+  }
+
   if @audio is none and window.supports("AudioContext") { @audio = AudioContext() }
   context = @audio else return
   start = context.current_time + note.delay
