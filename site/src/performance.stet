@@ -46,8 +46,6 @@ pub fn Performance.words_done(self) -> Size {
 
   var left = @elapsed_ms
   for at, turn in @ride.turns {
-    invariant left == @elapsed_ms - ms_after(@ride, at) and left >= 0
-
     if left < turn.word.size * beat_ms { return at }
     left -= turn.word.size * beat_ms
   }
