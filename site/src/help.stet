@@ -63,8 +63,8 @@ view Instructions() {
     </p>
     <p>
       "A letter " <b class="helps">"✓ helps"</b>
-      " if it makes her swing higher before the branch, or lower after it. The letter that wins the prize always helps. Any other "
-      <b class="hinders">"✕ hinders"</b> "."
+      " if it makes her swing higher before the branch, or lower after it. Otherwise it "
+      <b class="hinders">"✕ hinders"</b> ". But the letter that wins the prize always helps."
     </p>
     <h3>"Find a word"</h3>
     <p>

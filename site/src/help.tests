@@ -32,5 +32,5 @@ test "the instructions open and close, and keys pressed in them don't reach the 
 test "the instructions say that the letter that wins the prize helps" {
   tab = open_game()
   tab.click("Help")
-  expect tab.has_text(role(:dialog), "The letter that wins the prize always helps.")
+  expect tab.has_text(role(:dialog), "But the letter that wins the prize always helps.")
 }
