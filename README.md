@@ -13,8 +13,9 @@ It's written in Stet, whose pages are experimental. It has only been tried in Ch
 ## How to play
 
 - Type a word and press Enter or Space, or pick one from the list. She knows about 3,200.
-- The chart shows what a word would do before you queue it, and then a rhythm that would suit her next.
-- To search by rhythm, type `<` for any vowel and `>` for any consonant. A comma and a full stop work too.
+- Each word in the list shows what would come of queueing it next. The chart shows how, beat by beat, and then a rhythm that would suit her next.
+- To search by rhythm, type `<` for any vowel and `>` for any consonant. A comma and a full stop work too. **Her signs** copies them from the chart.
+- A search of signs alone gives a row for each rhythm, and then the near fits. Press a row's **5 more** to see its other words. From the keyboard, Right opens the row that the arrows are on and Left closes it, or Tab reaches the button and then the words.
 - **Take back**, or Backspace in the empty field, removes the last word. **Hint** gives away one word.
 - Par or better earns three stars, and up to two over earns two. Your best rides and your unfinished ones are saved in the browser.
 
@@ -29,8 +30,20 @@ It's written in Stet, whose pages are experimental. It has only been tried in Ch
 - Marks go by her height as it's shown, so a gain too small to show hinders. The last E of EVERYWHERE in the Autumn Orchard lifts her from 15.28° to 15.34°, and gets a cross.
 - She refuses a word if any of its letters would end with her height past 90°. Only the ends of beats count, so she can turn round at up to 92° in the middle of one, as in IDEOLOGUE, KALEIDOSCOPE, ABILITY at the Seaside.
 - The field holds up to 24 letters and signs. Her longest words have twelve, so anything longer matches nothing, gets no forecast and no signs, and is refused and left in the field to be mended.
-- The forecast goes by rhythm alone, so it's given for anything up to twelve letters, even a word that's unlisted or used. It's for the word under the pointer or the arrow keys if there is one, though Space always queues what's typed.
+- The forecast goes by rhythm alone, so it's given for anything up to twelve letters, even a word that's unlisted. It's for the word under the pointer or the arrow keys if there is one, though Space always queues what's typed.
+- While the field holds exactly a used word, and no other is being tried out, the sentence under it says that it's used. The chart still draws it, since it may be the start of a longer word. Once she has all her words, the sentence says that instead.
 - A word that's taken back can be used again, and each playground starts with every word unused.
+
+## The list
+
+- **Outcomes** go by all the queued words, however far she has got with them. A word that she'd refuse shows "used", or else "too high". Any other shows the height that it would leave her at, and "steps off" if she would, or else that it wins the prize if it would. Once she has all her words, there are no outcomes.
+- **Rows.** A search of one to twelve signs, with no letter, has a row for each vowel pattern. A row shows its first unused word by the alphabet, or its first if all are used, and opens to show all the others in alphabetical order.
+- Rows that start with the signs come first. The one that's exactly as long leads, and the rest go longest first.
+- **Near fits** follow. Any other row is one if, compared with the signs as far as the shorter goes, at least four letters agree and at most two disagree. They go by agreeing less disagreeing, highest first, and then longest first.
+- Remaining ties go alphabetically by the word on show. Nothing is ordered by outcome.
+- Each part says how many rows it has. Sixty are shown at a time, in all, and an open row counts as one.
+- Any number of rows can be open. When the search or her words change, they close, and the list goes back to its top.
+- **Her signs** replaces what's in the field with the signs that come straight after the queued words, whatever is typed or tried out. It's disabled when there are none. It doesn't bring up a phone's keyboard.
 
 ## What's saved
 
