@@ -1,5 +1,5 @@
 import test_tabs { BrowserTab, TestColor, css, role, wait }
-import ./helpers { choose, enter, open_game, openings, perform }
+import ./helpers { choose, enter, open_game, openings, option, perform }
 
 with test_tabs
 
@@ -215,7 +215,7 @@ test "there are no signs after what's too high for her, until it's cleared" {
   expect advice(tab) == "That's too high for her."
   tab.click("Clear")
   expect advice(tab) == before
-  tab.hover(role(:option, "LEMON"))
+  tab.hover(option("LEMON"))
   expect advice(tab) == "That's too high for her."
 }
 

@@ -29,28 +29,39 @@ h3 {
 
 .words { flex: 1; min-height: 0; margin: 0 -4px; padding: 4px; overflow-y: auto }
 .words > button { margin-top: 10px }
-ul { display: flex; flex-wrap: wrap; gap: 6px; margin: 0; padding: 0; list-style: none }
+ul { display: grid; gap: 3px; margin: 0; padding: 0; list-style: none }
 
+/* Where a word and its outcome don't fit side by side, the outcome goes underneath. */
 li {
+  display: flex;
+  flex-wrap: wrap;
+  align-items: baseline;
+  column-gap: 6px;
   margin: 0;
-  padding: 5px 8px;
+  padding: 3px 8px;
   border: 1px solid var(--rule);
   border-radius: 8px;
   background: white;
-  font: 700 0.9rem / 1.4 var(--font-tile);
-  white-space: nowrap;
+  line-height: 1.4;
   cursor: pointer;
 }
 
-li span { padding: 1px }
-li .back { background: var(--back-tint) }
 li[aria-selected="true"] { box-shadow: 0 0 0 2px var(--ink) }
-li[aria-disabled="true"] { opacity: 0.4; text-decoration: line-through; cursor: not-allowed }
+li[aria-disabled="true"] { opacity: 1; background: none; cursor: not-allowed }
+li[aria-disabled="true"] .spelling { opacity: 0.55; text-decoration: line-through }
+
+.spelling { font: 700 0.9rem / 1.4 var(--font-tile); white-space: nowrap }
+.spelling span { padding: 1px }
+.spelling .back { background: var(--back-tint) }
+
+.outcome { margin-inline-start: auto; font-size: 0.85rem; text-align: end }
+.outcome.goal { color: var(--helps); font-weight: 700 }
+.outcome.refused { color: var(--muted-foreground); font-style: italic }
 
 @media (hover: hover) {
   li:hover:not([aria-disabled="true"]) { border-color: var(--ink) }
 }
 
 @media (max-width: 53.75em) {
-  .words { flex: none; height: 10.625rem }
+  .words { flex: none; height: 13rem }
 }

@@ -2,6 +2,7 @@
 import widgets/combobox
 import ./forecast
 import ./game
+import ./outcome { outcome_of }
 import ./rhythm { Lean, lean_of }
 import ./words
 
@@ -82,17 +83,12 @@ pub view Finder() {
       on.pointerleave={@hovered = none}
     >
       for at, word in @shown key word {
-        <li
+        <Option
+          word={word}
           id={@list.option_id(at)}
-          role="option"
-          aria-label={word}
           aria-selected={@active == word}
-          aria-disabled={@used.has(word)}
           on.pointermove={if not event.touch { @hovered = word }}
-          on.click={game.queue(word)}
-        >
-          <Spelling word={word}/>
-        </li>
+        />
       }
     </ul>
     if @found.size > @shown.size {
@@ -147,6 +143,30 @@ view Feedback() {
       }
     }
   </div>
+}
+
+view Option(word: Str, ...li) {
+  live outcome = outcome_of(game.current, word)
+  live caption: Text? = @outcome.map(it => it.describe(game.playground.prize))
+
+  <li
+    role="option"
+    aria-label={if @caption is some(caption) { "{word}, {caption}" } else { word }}
+    aria-disabled={game.current.has_used(word)}
+    on.click={game.queue(word)}
+    ...
+  >
+    <span class="spelling"><Spelling word={word}/></span>
+    if @caption is some(caption) {
+      <span
+        class="outcome"
+        class.goal={@outcome is some(:steps_off(_) | :wins_prize(_))}
+        class.refused={@outcome is some(:used | :too_high)}
+      >
+        {caption}
+      </span>
+    }
+  </li>
 }
 
 view Spelling(word: Str) {

@@ -1,18 +1,18 @@
 import test_tabs { BrowserTab, css, role }
-import ./helpers { choose, enter, height, notice, open_game, queued_words, wait_beats }
+import ./helpers {
+  choose, enter, height, listed, notice, open_game, option, queued_words, wait_beats,
+}
 
 with test_tabs
-
-fn listed(tab: BrowserTab) -> List<Text> { tab.texts(role(:option)) }
 
 fn forecast_shown(tab: BrowserTab) -> Text { tab.texts(css(".forecast")).join("") }
 
 test "an idea is queued by a click, once" {
   tab = open_game()
   expect listed(tab)[..3] == ["BANANA", "MOON", "PUMPKIN"]
-  tab.double_click(role(:option, "BANANA"))
+  tab.double_click(option("BANANA"))
   expect queued_words(tab) == ["BANANA"] and tab.is_focused("Next word")
-  expect tab.texts(css("[aria-disabled=true]")) == ["BANANA"]
+  expect tab.texts(css("[aria-disabled=true] .spelling")) == ["BANANA"]
   tab.click("Take back")
   expect tab.count(css("[aria-disabled=true]")) == 0
 }
@@ -20,7 +20,7 @@ test "an idea is queued by a click, once" {
 test "a double click on a match doesn't also queue the idea that takes its place" {
   tab = open_game()
   tab.type("Next word", "pump")
-  tab.double_click(role(:option, "PUMP"))
+  tab.double_click(option("PUMP"))
   expect queued_words(tab) == ["PUMP"]
 }
 
@@ -29,7 +29,7 @@ test "pointing at a word tries it out, and leaving it goes back to what's typed"
   tab.type("Next word", "pump")
   expect listed(tab) == ["PUMP", "PUMPING", "PUMPKIN", "PUMPKINS"]
   expect tab.texts(css(".desk h3")) == ["4 words start like that"]
-  tab.hover(role(:option, "PUMPKIN"))
+  tab.hover(option("PUMPKIN"))
   expect forecast_shown(tab) == "6 of 7 would help. Ends at 30°."
   tab.hover(css("h1"))
   expect forecast_shown(tab) == "3 of 4 would help. Ends at 12°."
@@ -141,7 +141,7 @@ test "more than twelve letters or signs match nothing, and get no forecast" {
   tab = open_game()
   tab.type("Next word", each("neighborhood", "><<>>><>><<>"))
   expect listed(tab) == ["NEIGHBORHOOD"] and forecast_shown(tab) != ""
-  tab.hover(role(:option, "NEIGHBORHOOD"))
+  tab.hover(option("NEIGHBORHOOD"))
   tab.click("> any consonant")
   expect tab.value("Next word").size == 13 and listed(tab).is_empty()
   expect tab.texts(css(".feedback p")) == ["", "Her longest words have twelve letters."]
@@ -162,4 +162,47 @@ test "Enter, Space and Queue all refuse a word that's too long, and leave it in 
   expect queued_words(tab).is_empty() and tab.value("Next word") == word
   expect tab.texts(css(".feedback p"))
     == ["{word} isn't in her list.", "Her longest words have twelve letters."]
+}
+
+// What the list shows beside each of these words. A screen reader has to be told the same.
+fn outcomes(tab: BrowserTab, chosen: [Text]) -> List<Text> {
+  (spelled, captions) = (listed(tab), tab.texts(css("[role=option] .outcome")))
+  expect captions.size == spelled.size
+  chosen.map(word => {
+    caption = captions[spelled.find(word) else panic("{word} isn't in the list")]
+    expect tab.count(role(:option, "{word}, {caption}")) == 1
+    caption
+  })
+}
+
+test "each idea shows what it would do after the queued words, however far she has got" {
+  tab = open_game()
+  expect listed(tab).join(" ")
+    == "BANANA MOON PUMPKIN TOMATO APPLE CAT ORIGAMI SPLASH LEMON ANIMAL EMU OPERA"
+  expect outcomes(tab, ["BANANA", "ORIGAMI", "ANIMAL", "MOON"])
+    == ["wins the apple, 36°", "wins the apple, 42°", "36°", "0°"]
+
+  enter(tab, "banana")
+  expect tab.texts(css(".tile.now")) == ["B"]
+  expect outcomes(tab, ["BANANA", "ANIMAL", "OPERA", "TOMATO"])
+    == ["used", "steps off at 0°", "steps off at 6°", "72°"]
+}
+
+test "outcomes follow a reload, Take back and a change of playground, and end with the ride" {
+  tab = open_game()
+  tab.paste("Next word", "banana tomato ")
+  asked: List<Text> = ["CAT", "LEMON", "PUMPKIN", "BANANA", "TOMATO"]
+  expect outcomes(tab, asked) == ["90°", "too high", "too high", "used", "used"]
+  tab.reload()
+  expect outcomes(tab, asked) == ["90°", "too high", "too high", "used", "used"]
+
+  choose(tab, "School Yard")
+  expect outcomes(tab, ["BANANA", "FANTASTIC"]) == ["0°", "41.6°"]
+  choose(tab, "Back Garden")
+  tab.click("Take back")
+  expect outcomes(tab, ["CAT", "LEMON"]) == ["54°", "66°"]
+
+  enter(tab, "animal")
+  expect listed(tab).size == 12 and tab.count(css(".outcome")) == 0
+  expect tab.count(role(:option, "BANANA")) == 1
 }

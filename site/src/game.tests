@@ -1,7 +1,8 @@
 import random
 import test_tabs { BrowserTab, css, role, wait }
 import ./helpers {
-  choose, enter, height, marks, notice, open_game, queued_words, stars_shown, title, wait_beats,
+  choose, enter, height, listed, marks, notice, open_game, queued_words, stars_shown, title,
+  wait_beats,
 }
 import ./ride { Ride, ride_of }
 
@@ -14,7 +15,7 @@ test "changing playground leaves the search and the refusal behind" {
   choose(tab, "Seaside")
   expect tab.value("Next word") == ""
   expect notice(tab) == ""
-  expect tab.texts(role(:option))[0] == "LOLLIPOPS" and tab.count(css(".forecast")) == 0
+  expect listed(tab)[0] == "LOLLIPOPS" and tab.count(css(".forecast")) == 0
 }
 
 test "changing playground leaves behind the word that was being tried out" {

@@ -14,6 +14,11 @@ pub fn enter(tab: BrowserTab, word: Str) {
   tab.press_in("Next word", "enter")
 }
 
+// The words in the list, and the target for one of them.
+pub fn listed(tab: BrowserTab) -> List<Text> { tab.texts(css("[role=option] .spelling")) }
+
+pub fn option(word: Str) -> Text { css("[role=option] .spelling", text: word) }
+
 // Waits until she's partway through the letter after these.
 pub fn wait_beats(count: Int) { wait(600ms * count + 300ms) }
 
