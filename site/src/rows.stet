@@ -1,0 +1,30 @@
+// What a search of signs alone finds: a row for each rhythm, since its words all do the same.
+import ./rhythm { Lean, rhythm_of }
+import ./words
+
+// `words` are all the listed words that have the rhythm, and `shown` is the one that's on show.
+pub data Row { words: List<Text>, shown: Text }
+
+pub fn Row.others(self) -> List<Text> { @words.filter(word => word != @shown) }
+
+// The list is in alphabetical order, and so each rhythm's words are too.
+const by_rhythm: Map<List<Lean>, List<Text>> = words.all.group_by(word => rhythm_of(word))
+
+pub fn is_all_signs(search: Str) -> Bool {
+  not search.is_empty() and search.bytes.all(sign => sign is '<' | '>')
+}
+
+// The rows that start with the signs. `used` has the words that have been queued.
+pub fn fitting(signs: Str, used: Set<Text>) -> List<Row> {
+  sought = words.rhythm_sought(signs)
+  var rows = List<Row>()
+  for rhythm, alike in by_rhythm {
+    if rhythm.starts_with(sought) { rows.push(row_of(alike, used)) }
+  }
+
+  rows.sorted_by(row => (row.shown.size != signs.size, -row.shown.size, row.shown[..]))
+}
+
+fn row_of(alike: [Text], used: Set<Text>) -> Row {
+  Row { words: alike, shown: alike.first_where(word => not used.has(word)) else alike[0] }
+}
