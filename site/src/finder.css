@@ -29,15 +29,18 @@ h3 {
 
 .words { flex: 1; min-height: 0; margin: 0 -4px; padding: 4px; overflow-y: auto }
 .words > button { margin-top: 10px }
-ul { display: grid; gap: 3px; margin: 0; padding: 0; list-style: none }
+
+.line { display: grid; grid-template-columns: minmax(0, 1fr); gap: 3px 2px; margin-bottom: 3px }
+.by-rhythm .line { grid-template-columns: minmax(0, 1fr) 4.75rem }
+.line button { gap: 1px; height: auto; min-height: 0; padding: 0; font-size: 0.8rem }
+.line button ~ [role="option"] { grid-column: 1 / -1; margin-inline-start: 1.25rem }
 
 /* Where a word and its outcome don't fit side by side, the outcome goes underneath. */
-li {
+[role="option"] {
   display: flex;
   flex-wrap: wrap;
   align-items: baseline;
   column-gap: 6px;
-  margin: 0;
   padding: 3px 8px;
   border: 1px solid var(--rule);
   border-radius: 8px;
@@ -46,9 +49,9 @@ li {
   cursor: pointer;
 }
 
-li[aria-selected="true"] { box-shadow: 0 0 0 2px var(--ink) }
-li[aria-disabled="true"] { opacity: 1; background: none; cursor: not-allowed }
-li[aria-disabled="true"] .spelling { opacity: 0.55; text-decoration: line-through }
+[aria-selected="true"] { box-shadow: 0 0 0 2px var(--ink) }
+[aria-disabled="true"] { opacity: 1; background: none; cursor: not-allowed }
+[aria-disabled="true"] .spelling { opacity: 0.55; text-decoration: line-through }
 
 .spelling { font: 700 0.9rem / 1.4 var(--font-tile); white-space: nowrap }
 .spelling span { padding: 1px }
@@ -59,7 +62,7 @@ li[aria-disabled="true"] .spelling { opacity: 0.55; text-decoration: line-throug
 .outcome.refused { color: var(--muted-foreground); font-style: italic }
 
 @media (hover: hover) {
-  li:hover:not([aria-disabled="true"]) { border-color: var(--ink) }
+  [role="option"]:hover:not([aria-disabled="true"]) { border-color: var(--ink) }
 }
 
 @media (max-width: 53.75em) {

@@ -1,9 +1,11 @@
 // Where the player types the next word, or finds it in the list.
+import icons { Icon }
 import widgets/combobox
 import ./forecast
 import ./game
 import ./outcome { outcome_of }
 import ./rhythm { Lean, lean_of }
+import ./rows { Row }
 import ./words
 
 const page_size = 60
@@ -17,17 +19,24 @@ pub view Finder() {
   var shown_count = page_size
   var hovered: Text? = none
 
-  live found = if game.search.is_empty() {
-    game.playground.ideas
+  // An open row is known by the word that it has on show.
+  var opened = List<Text>()
+
+  live used = game.current.words()
+  live is_by_rhythm = rows.is_all_signs(game.search)
+  live found: List<Row> = if @is_by_rhythm {
+    rows.fitting(game.search, Set.of(@used))
+  } else if game.search.is_empty() {
+    game.playground.ideas.map(rows.alone)
   } else {
-    words.matching(game.search)
+    words.matching(game.search).map(rows.alone)
   }
 
-  live shown: List<Text> = @found[..min(@shown_count, @found.size)]
-  live used = game.current.words()
-  live list = combobox.choices(@shown, disabled: @used, on.pick: game.queue(value))
+  live shown: List<Row> = @found[..min(@shown_count, @found.size)]
+  live offered = @shown.flat_map(row => row.on_offer(@opened.has(row.shown)))
+  live list = combobox.choices(@offered, disabled: @used, on.pick: game.queue(value))
   live active: Text? = if @list.active is some(at) and @list.is_open {
-    @shown.get(at)
+    @offered.get(at)
   } else {
     none
   }
@@ -43,12 +52,42 @@ pub view Finder() {
 
     @shown_count = page_size
     @hovered = none
+    @opened = []
     @list.close()
+    Window.scroll("words", 0, 0)
+  }
+
+  fn toggle(row: Row) {
+    if @opened.find(row.shown) is some(at) {
+      _ = @opened.remove(at)
+    } else {
+      @opened.push(row.shown)
+    }
+  }
+
+  // Right opens the row that the arrows are on, and Left closes it. Otherwise they move the caret.
+  fn toggle_by_key(key: KeyEvent) -> Bool {
+    word = copy (@active else return false)
+    row = copy (@shown.first_where(it => it.others().size > 0 and it.words.has(word))
+      else return false)
+    wanted = if @opened.has(row.shown) { "ArrowLeft" } else { "ArrowRight" }
+    if key.key != wanted { return false }
+
+    // The arrows would lose their place on a word that's hidden, so they go up to the row's own.
+    for other in row.others() {
+      if other <= word and not @used.has(other) {
+        _ = @list.press(KeyEvent { ..key, key: "ArrowUp" })
+      }
+    }
+
+    key.prevent_default()
+    toggle(row)
+    true
   }
 
   fn press(key: KeyEvent) {
     if key.key is "ArrowDown" | "ArrowUp" { @hovered = none }
-    if @list.press(key) { return }
+    if toggle_by_key(key) or @list.press(key) { return }
     if key.key == "Backspace" and game.search.is_empty() and not key.repeat { game.take_back() }
   }
 
@@ -73,39 +112,67 @@ pub view Finder() {
   </form>
   <RhythmKeys/>
   <Feedback/>
-  <h3>{heading(@found.size)}</h3>
-  <div class="words">
-    <ul
+  <h3>{heading(@found)}</h3>
+  <div id="words" class="words">
+    <div
       id={@list.id}
       role="listbox"
       aria-label="Words"
+      class.by-rhythm={@is_by_rhythm}
       on.mousedown.prevent={}
       on.pointerleave={@hovered = none}
     >
-      for at, word in @shown key word {
-        <Option
-          word={word}
-          id={@list.option_id(at)}
-          aria-selected={@active == word}
-          on.pointermove={if not event.touch { @hovered = word }}
-        />
+      for row in @shown key row.shown {
+        is_open = @opened.has(row.shown)
+        <div class="line">
+          for at, word in row.on_offer(is_open) key word {
+            more = if at == 0 { row.words.size - 1 } else { 0 }
+
+            // Tab goes on from a row's button to the words that it has opened.
+            <Option
+              word={word}
+              more={more}
+              id={@offered.find(word).map(index => @list.option_id(index))}
+              aria-selected={@active == word}
+              tabindex={if at > 0 { 0 } else { none }}
+              on.pointermove={if not event.touch { @hovered = word }}
+              on.focus={@hovered = word}
+              on.blur={@hovered = none}
+            />
+            if more > 0 {
+              <button
+                class="ghost small"
+                aria-label="{more} more like {word}"
+                aria-expanded={is_open}
+                on.pointermove={@hovered = none}
+                on.click={toggle(row)}
+              >
+                "{more} more"
+                <Icon name={if is_open { icons.chevron_up } else { icons.chevron_down }}/>
+              </button>
+            }
+          }
+        </div>
       }
-    </ul>
+    </div>
     if @found.size > @shown.size {
       <button class="link" on.click={@shown_count += page_size}>"Show more"</button>
     }
   </div>
 }
 
-fn heading(found: Int) -> Text {
+fn heading(found: [Row]) -> Text {
   if game.search.is_empty() {
     return "Ideas, from her list of {words.all.size.with_commas()} words"
   }
 
-  match found {
-    0 => "No word in her list starts like that"
-    1 => "1 word starts like that"
-    else => "{found.with_commas()} words start like that"
+  if found.is_empty() { return "No word in her list starts like that" }
+  verb = if found.size == 1 { "starts" } else { "start" }
+  counted = found.sum(row => row.words.size).with_noun("word")
+  if rows.is_all_signs(game.search) {
+    "{found.size.with_noun("rhythm")} {verb} like that ({counted})"
+  } else {
+    "{counted} {verb} like that"
   }
 }
 
@@ -145,15 +212,22 @@ view Feedback() {
   </div>
 }
 
-view Option(word: Str, ...li) {
+// `more` is how many other words are in its row.
+view Option(word: Str, more: Int, ...div) {
   live outcome = outcome_of(game.current, word)
   live caption: Text? = @outcome.map(it => it.describe(game.playground.prize))
 
-  <li
+  <div
     role="option"
-    aria-label={if @caption is some(caption) { "{word}, {caption}" } else { word }}
+    aria-label={spoken(word, @caption, more)}
     aria-disabled={game.current.has_used(word)}
     on.click={game.queue(word)}
+    on.keydown={
+      if event.key is not "Enter" | " " { return }
+      event.prevent_default()
+      game.queue(word)
+      Window.focus("word")
+    }
     ...
   >
     <span class="spelling"><Spelling word={word}/></span>
@@ -166,7 +240,14 @@ view Option(word: Str, ...li) {
         {caption}
       </span>
     }
-  </li>
+  </div>
+}
+
+fn spoken(word: Str, caption: Text?, more: Int) -> Text {
+  var name = Text(word)
+  if caption is some(it) { name.add(", {it}") }
+  if more > 0 { name.add(", {more} more") }
+  name
 }
 
 view Spelling(word: Str) {

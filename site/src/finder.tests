@@ -206,3 +206,115 @@ test "outcomes follow a reload, Take back and a change of playground, and end wi
   expect listed(tab).size == 12 and tab.count(css(".outcome")) == 0
   expect tab.count(role(:option, "BANANA")) == 1
 }
+
+fn headings(tab: BrowserTab) -> List<Text> { tab.texts(css(".desk h3")) }
+
+// Each row as it reads, as in "GNU 13.9° 5 more".
+fn lines(tab: BrowserTab) -> List<Text> { tab.texts(css(".line")) }
+
+fn on_arrows(tab: BrowserTab) -> List<Text> {
+  tab.texts(css("[role=option][aria-selected=true] .spelling"))
+}
+
+fn search_in(title: Str, typed: Str) -> BrowserTab {
+  tab = open_game()
+  choose(tab, title)
+  tab.paste("Next word", typed)
+  tab
+}
+
+test "a search of signs has a row for each rhythm, sixty at a time" {
+  tab = search_in("School Yard", ">><")
+  expect headings(tab) == ["90 rhythms start like that (509 words)"] and lines(tab).size == 60
+  expect lines(tab)[..4]
+    == ["GNU 13.9° 5 more", "THUNDERSTORM 24°", "GRANDFATHER 25° 3 more", "SPONTANEOUS 34.6°"]
+  expect tab.count(role(:option, "GNU, 13.9°, 5 more")) == 1
+
+  // An open row counts as one.
+  tab.click("5 more like GNU")
+  expect lines(tab).size == 60 and listed(tab).size == 65
+  tab.click("Show more")
+  expect lines(tab).size == 90 and listed(tab).last() == "BLUE"
+  expect tab.is_visible("10 more like BLUE") and not tab.is_visible("Show more")
+}
+
+test "a row shows its first unused word, and opens to pick from the others" {
+  tab = search_in("School Yard", ">><")
+  tab.click(option("GNU"))
+  tab.type("Next word", ">><")
+  expect lines(tab)[0] == "SHE 27.7° 5 more"
+  tab.click("5 more like SHE")
+  expect tab.attribute("5 more like SHE", "aria-expanded") == "true"
+  expect listed(tab)[..7] == ["SHE", "GNU", "SKI", "THE", "TWO", "WHO", "THUNDERSTORM"]
+  expect outcomes(tab, ["GNU", "SKI", "THE", "TWO", "WHO"])
+    == ["used", "27.7°", "27.7°", "27.7°", "27.7°"]
+  expect queued_words(tab) == ["GNU"] and tab.value("Next word") == ">><"
+  tab.hover(option("TWO"))
+  expect forecast_shown(tab).ends_with("Ends at 27.7°.")
+  tab.click(option("TWO"))
+  expect queued_words(tab) == ["GNU", "TWO"]
+}
+
+test "Right opens the row that the arrows are on, and Left closes it and keeps their place" {
+  tab = search_in("School Yard", "grandmother >><")
+  for key in ["down", "down", "down", "right"] { tab.press_in("Next word", key) }
+  expect listed(tab)[2..6] == ["GRANDFATHER", "GRANDMOTHER", "GRASSHOPPER", "STORYTELLER"]
+  expect on_arrows(tab) == ["GRANDFATHER"]
+  for _ in 0..each(0, 1, 2) { tab.press("down") }
+  tab.press("left")
+  expect on_arrows(tab) == ["GRANDFATHER"] and listed(tab)[3] == "SPONTANEOUS"
+  expect queued_words(tab) == ["GRANDMOTHER"]
+  for key in ["right", "down", "enter"] { tab.press(key) }
+  expect queued_words(tab) == ["GRANDMOTHER", "GRASSHOPPER"]
+}
+
+test "Left and Right still move the caret when they have no row to open or close" {
+  tab = search_in("School Yard", ">><")
+  for key in ["down", "left", "left", "a"] { tab.press_in("Next word", key) }
+  expect tab.value("Next word") == ">A><"
+}
+
+test "Tab reaches a row's button, and then the words that it opens" {
+  tab = search_in("School Yard", ">><")
+  tab.focus("Clear")
+  tab.press("tab")
+  expect tab.is_focused("5 more like GNU")
+  key = each("enter", "space")
+  tab.press(key)
+  expect queued_words(tab).is_empty() and listed(tab)[1] == "SHE"
+  for next in ["tab", "tab", key] { tab.press(next) }
+  expect queued_words(tab) == ["SKI"] and tab.is_focused("Next word")
+}
+
+test "a row whose words are all used shows its first, and still opens" {
+  tab = search_in("School Yard", "steamroller wheelbarrow >><<>><>><>")
+  expect lines(tab)[0] == "STEAMROLLER used 1 more"
+  tab.click("1 more like STEAMROLLER")
+  expect outcomes(tab, ["WHEELBARROW"]) == ["used"]
+}
+
+test "a new search closes the rows, and goes back to the top of the list" {
+  tab = search_in("School Yard", ">><")
+  top = tab.bounding_box(option("GNU"))
+  tab.click("5 more like GNU")
+  tab.scroll_by(css(".words"), 0.0, 500.0)
+  expect tab.bounding_box(option("GNU")).y < top.y
+  tab.type("Next word", ">>")
+  tab.type("Next word", ">><")
+  expect listed(tab).size == 60 and tab.bounding_box(option("GNU")) == top
+}
+
+test "the list holds still while she performs" {
+  tab = search_in("School Yard", "fantastic pencil >><")
+  tab.click("Show more")
+  tab.click("10 more like BLUE")
+  tab.press_in("Next word", "up")
+  before = (lines(tab), on_arrows(tab), tab.bounding_boxes(css(".line")))
+  expect before.1.size == 1
+  for _ in 0..4 {
+    wait_beats(4)
+    expect (lines(tab), on_arrows(tab), tab.bounding_boxes(css(".line"))) == before
+  }
+
+  expect tab.count(css(".tile.helps, .tile.hinders")) == 15
+}

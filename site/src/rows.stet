@@ -2,10 +2,18 @@
 import ./rhythm { Lean, rhythm_of }
 import ./words
 
-// `words` are all the listed words that have the rhythm, and `shown` is the one that's on show.
+// `shown` is the one of its words that's on show.
 pub data Row { words: List<Text>, shown: Text }
 
 pub fn Row.others(self) -> List<Text> { @words.filter(word => word != @shown) }
+
+// The words that can be picked from a row, from top to bottom.
+pub fn Row.on_offer(self, is_open: Bool) -> List<Text> {
+  if is_open { [@shown] + @others() } else { [@shown] }
+}
+
+// Ideas, and searches with a letter in them, have a row for every word.
+pub fn alone(word: Text) -> Row { Row { words: [word], shown: word } }
 
 // The list is in alphabetical order, and so each rhythm's words are too.
 const by_rhythm: Map<List<Lean>, List<Text>> = words.all.group_by(word => rhythm_of(word))
