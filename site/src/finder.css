@@ -29,6 +29,8 @@ h3 {
 
 .words { flex: 1; min-height: 0; margin: 0 -4px; padding: 4px; overflow-y: auto }
 .words > button { margin-top: 10px }
+.words h3 { padding: 8px 0 6px; border: 0 }
+.words h3:first-child { padding-top: 0 }
 
 .line { display: grid; grid-template-columns: minmax(0, 1fr); gap: 3px 2px; margin-bottom: 3px }
 .by-rhythm .line { grid-template-columns: minmax(0, 1fr) 4.75rem }

@@ -32,7 +32,8 @@ pub view Finder() {
     words.matching(game.search).map(rows.alone)
   }
 
-  live shown: List<Row> = @found[..min(@shown_count, @found.size)]
+  live near: List<Row> = if @is_by_rhythm { rows.near_fits(game.search, Set.of(@used)) } else { [] }
+  live shown: List<Row> = (@found + @near).first_items(@shown_count)
   live offered = @shown.flat_map(row => row.on_offer(@opened.has(row.shown)))
   live list = combobox.choices(@offered, disabled: @used, on.pick: game.queue(value))
   live active: Text? = if @list.active is some(at) and @list.is_open {
@@ -122,7 +123,8 @@ pub view Finder() {
       on.mousedown.prevent={}
       on.pointerleave={@hovered = none}
     >
-      for row in @shown key row.shown {
+      for place, row in @shown key row.shown {
+        if place == @found.size { <h3>"Near fits: {@near.size.with_noun("rhythm")}"</h3> }
         is_open = @opened.has(row.shown)
         <div class="line">
           for at, word in row.on_offer(is_open) key word {
@@ -132,6 +134,7 @@ pub view Finder() {
             <Option
               word={word}
               more={more}
+              aria-description={if place >= @found.size { "near fit" } else { none }}
               id={@offered.find(word).map(index => @list.option_id(index))}
               aria-selected={@active == word}
               tabindex={if at > 0 { 0 } else { none }}
@@ -155,7 +158,7 @@ pub view Finder() {
         </div>
       }
     </div>
-    if @found.size > @shown.size {
+    if @found.size + @near.size > @shown.size {
       <button class="link" on.click={@shown_count += page_size}>"Show more"</button>
     }
   </div>

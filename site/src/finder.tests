@@ -5,6 +5,11 @@ import ./helpers {
 
 with test_tabs
 
+// The words that come before any near fits.
+fn starting_like(tab: BrowserTab) -> List<Text> {
+  tab.texts(css(".line:not(h3 ~ .line) .spelling"))
+}
+
 fn forecast_shown(tab: BrowserTab) -> Text { tab.texts(css(".forecast")).join("") }
 
 test "an idea is queued by a click, once" {
@@ -57,11 +62,12 @@ test "the rhythm keys find words by their pattern" {
   tab = open_game()
   tab.click("> any consonant")
   for _ in 0..5 { tab.click("< any vowel") }
-  expect tab.value("Next word") == "><<<<<" and listed(tab) == ["QUEUEING"]
+  expect tab.value("Next word") == "><<<<<" and starting_like(tab) == ["QUEUEING"]
   tab.click("Queue")
   expect notice(tab) == "That's a rhythm. Pick a word below that has it."
   tab.click("< any vowel")
-  expect tab.texts(css(".desk h3")) == ["No word in her list starts like that"]
+  expect headings(tab)[0] == "No word in her list starts like that"
+    and starting_like(tab).is_empty()
   tab.click("Clear")
   expect listed(tab).size == 12
 }
@@ -140,13 +146,13 @@ test "pasting stops at a word that's too long" {
 test "more than twelve letters or signs match nothing, and get no forecast" {
   tab = open_game()
   tab.type("Next word", each("neighborhood", "><<>>><>><<>"))
-  expect listed(tab) == ["NEIGHBORHOOD"] and forecast_shown(tab) != ""
+  expect starting_like(tab) == ["NEIGHBORHOOD"] and forecast_shown(tab) != ""
   tab.hover(option("NEIGHBORHOOD"))
   tab.click("> any consonant")
   expect tab.value("Next word").size == 13 and listed(tab).is_empty()
   expect tab.texts(css(".feedback p")) == ["", "Her longest words have twelve letters."]
   tab.press_in("Next word", "backspace")
-  expect listed(tab) == ["NEIGHBORHOOD"] and forecast_shown(tab) != ""
+  expect starting_like(tab) == ["NEIGHBORHOOD"] and forecast_shown(tab) != ""
 }
 
 test "Enter, Space and Queue all refuse a word that's too long, and leave it in the field" {
@@ -317,4 +323,18 @@ test "the list holds still while she performs" {
   }
 
   expect tab.count(css(".tile.helps, .tile.hinders")) == 15
+}
+
+test "near fits follow under their own heading, and count toward the sixty" {
+  tab = search_in("Midnight Oak", "queue ><<<<")
+  expect headings(tab) == ["4 rhythms start like that (5 words)", "Near fits: 58 rhythms"]
+  expect lines(tab)[..4] == ["QUEUE used", "QUEUEING 24.2°", "QUEUING 12.2°", "QUEUED 10.3° 1 more"]
+  expect listed(tab)[4..7] == ["BEAU", "KALEIDOSCOPE", "CAULIFLOWER"]
+  expect outcomes(tab, listed(tab)[4..7]) == ["9.6°", "24.7°", "9.3°"]
+  expect tab.count(css(".words h3 ~ .line")) == 56
+  tab.click("Show more")
+  expect tab.count(css(".words h3 ~ .line")) == 58 and not tab.is_visible("Show more")
+
+  tab.type("Next word", "><<<<" + "><>><><>")
+  expect lines(tab).is_empty() and headings(tab) == ["No word in her list starts like that"]
 }

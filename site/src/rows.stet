@@ -33,6 +33,35 @@ pub fn fitting(signs: Str, used: Set<Text>) -> List<Row> {
   rows.sorted_by(row => (row.shown.size != signs.size, -row.shown.size, row.shown[..]))
 }
 
+// The other rows that come close. What's too long to be a word has none.
+pub fn near_fits(signs: Str, used: Set<Text>) -> List<Row> {
+  if words.is_overlong(signs) { return [] }
+  sought = words.rhythm_sought(signs)
+  var rows = List<Row>()
+  for rhythm, alike in by_rhythm {
+    (agreeing, disagreeing) = compare(rhythm, sought)
+    if not rhythm.starts_with(sought) and agreeing >= 4 and disagreeing <= 2 {
+      rows.push(row_of(alike, used))
+    }
+  }
+
+  rows.sorted_by(row => {
+    (agreeing, disagreeing) = compare(rhythm_of(row.shown), sought)
+    (disagreeing - agreeing, -row.shown.size, row.shown[..])
+  })
+}
+
+// How many leans agree and how many don't, as far as the shorter goes.
+fn compare(rhythm: [Lean], sought: [Lean]) -> (Int, Int) {
+  compared = min(rhythm.size, sought.size)
+  var agreeing = 0
+  for at in 0..compared {
+    if rhythm[at] == sought[at] { agreeing += 1 }
+  }
+
+  (agreeing, compared - agreeing)
+}
+
 fn row_of(alike: [Text], used: Set<Text>) -> Row {
   Row { words: alike, shown: alike.first_where(word => not used.has(word)) else alike[0] }
 }
