@@ -17,6 +17,7 @@ input, form button { height: 2.75rem }
 
 .keys { display: flex; flex-wrap: wrap; gap: 6px }
 .keys .back, .keys .forward { flex: auto; border: 0; font-weight: 700 }
+.keys .signs { flex: auto; font-weight: 700 }
 .keys .back { background: var(--back-tint) }
 .keys .forward { background: var(--forward-tint) }
 
@@ -68,5 +69,6 @@ h3 {
 }
 
 @media (max-width: 53.75em) {
+  input { letter-spacing: 0.01em }
   .words { flex: none; height: 13rem }
 }

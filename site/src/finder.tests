@@ -1,4 +1,4 @@
-import test_tabs { BrowserTab, css, role }
+import test_tabs { BrowserTab, css, open_blank_tab, role }
 import ./helpers {
   choose, enter, height, listed, notice, open_game, option, queued_words, wait_beats,
 }
@@ -337,4 +337,76 @@ test "near fits follow under their own heading, and count toward the sixty" {
 
   tab.type("Next word", "><<<<" + "><>><><>")
   expect lines(tab).is_empty() and headings(tab) == ["No word in her list starts like that"]
+}
+
+test "Her signs replaces what's typed with the signs after the queued words" {
+  tab = search_in("Riverbank", "springboard cat")
+  tab.press_in("Next word", "down")
+  tab.click("Her signs")
+  expect tab.value("Next word") == "><<>><<<<<<>" and queued_words(tab) == ["SPRINGBOARD"]
+  expect tab.is_focused("Next word")
+  expect headings(tab) == ["No word in her list starts like that", "Near fits: 59 rhythms"]
+  expect lines(tab)[..3]
+    == ["MOUNTAINEER 46.1°", "BOATHOUSE 49.8° 5 more", "COURTEOUS wins the feather, 63.1°"]
+  expect lines(tab).size == 59
+    and listed(tab)[58] == "STATUE"
+    and tab.is_visible("1 more like STATUE")
+
+  tab.click(option("COURTEOUS"))
+  wait_beats(20)
+  expect height(tab) == "63.1°" and tab.count(css(".goals .done")) == 1
+}
+
+test "on a small phone, every row's word and outcome can be read whole" {
+  tab = search_in("Riverbank", "springboard ")
+  tab.resize(320, 568)
+  tab.click("Her signs")
+  tab.click("5 more like BOATHOUSE")
+  expect not tab.overflows_horizontally(
+    css("html, .desk, .words, .line, [role=option], .line button")
+  )
+  outcome_boxes = tab.bounding_boxes(css(".outcome"))
+  word_boxes = tab.bounding_boxes(css(".spelling"))
+  expect word_boxes.size == 64
+  for at, whole in tab.bounding_boxes(css("[role=option]")) {
+    expect not word_boxes[at].overlaps(outcome_boxes[at])
+    for part in [word_boxes[at], outcome_boxes[at]] {
+      expect whole.x <= part.x and part.x + part.width <= whole.x + whole.width <= 320.0
+      expect whole.y <= part.y and part.y + part.height <= whole.y + whole.height
+    }
+  }
+}
+
+test "a tap on Her signs leaves the field without the focus, which would bring up a keyboard" {
+  tab = open_blank_tab()
+  tab.add_touch_screen()
+  tab.visit("/")
+  if each(false, true) { tab.tap("Next word") }
+  tab.tap("Her signs")
+  expect tab.value("Next word") == "><><><<><><" and not tab.is_focused("Next word")
+}
+
+test "Her signs works whatever is in the field, even if the chart has no signs after that" {
+  tab = search_in("Back Garden", "banana tomato ")
+  tab.type("Next word", each("lemon", "neighborhoods"))
+  tab.press_in("Next word", "enter")
+  tab.click("Her signs")
+  expect tab.value("Next word") == "<><><><><><" and notice(tab) == ""
+  expect queued_words(tab) == ["BANANA", "TOMATO"]
+}
+
+test "Her signs is disabled once she has all her words" {
+  tab = search_in("Back Garden", "banana ")
+  expect not tab.is_disabled("Her signs")
+  enter(tab, "animal")
+  expect tab.is_disabled("Her signs")
+}
+
+test "Her signs is disabled while she has no safe way" {
+  tab = search_in("Autumn Orchard", "afternoon airmail carrots ")
+  expect tab.is_disabled("Her signs") and listed(tab)[0] == "AFTERNOON"
+  expect outcomes(tab, listed(tab)) == ["used"] + List.filled(11, Text("too high"))
+  tab.click("Take back")
+  tab.click("Her signs")
+  expect tab.value("Next word").size == 12 and queued_words(tab) == ["AFTERNOON", "AIRMAIL"]
 }

@@ -166,6 +166,14 @@ pub fn guidance(ride: Ride, draft: Str) -> Guidance {
   if signs.is_empty() { :no_safe_way } else { :signs(signs) }
 }
 
+// The signs that come straight after the queued words, as a search. It's empty if there are none.
+pub fn next_signs(ride: Ride) -> Text {
+  :signs(beats) = guidance(ride, "") else return ""
+  var signs = ""
+  for beat in beats { signs.add(words.sign_of(beat.lean)) }
+  signs
+}
+
 // She never refuses a word as too high if it has the draft's rhythm, and then that of the signs.
 pub proof fn signs_are_never_refused(ride: Ride, draft: Str, signs: List<Beat>, word: Text) {
   require guidance(ride, draft) == :signs(signs)
