@@ -229,6 +229,8 @@ view Feedback() {
         <p>"She has no safe way from here, so take back a word."</p>
       } else if game.draft.is_empty() {
         <p class="muted">"Type a word, or copy the signs from the chart to find one that fits."</p>
+      } else if game.current.has_used(game.draft) {
+        <p>{game.explain(:repeated, game.draft)}</p>
       } else {
         <p class="forecast">{forecast.describe(game.current, game.draft, game.playground.prize)}</p>
       }

@@ -410,3 +410,26 @@ test "Her signs is disabled while she has no safe way" {
   tab.click("Her signs")
   expect tab.value("Next word").size == 12 and queued_words(tab) == ["AFTERNOON", "AIRMAIL"]
 }
+
+fn sentence(tab: BrowserTab) -> Text { tab.texts(css(".feedback p")).join("") }
+
+test "a used word in the field is said to be used, before Enter is pressed" {
+  tab = search_in("Back Garden", "cat cat")
+  expect sentence(tab) == "CAT has been used, and words can't be repeated." and notice(tab) == ""
+  expect listed(tab).join(" ")
+    == "CAT CATCH CATNAP CATFISH CATNAPS CATEGORY CATAMARAN CATCHPHRASE CATERPILLAR"
+  expect outcomes(tab, ["CAT", "CATCH", "CATNAP"]) == ["used", "0°", "18°"]
+  expect tab.count(css(".line button")) == 0 and headings(tab) == ["9 words start like that"]
+  for key in ["c", "h"] { tab.press_in("Next word", key) }
+  expect sentence(tab) == "1 of 5 would help. Ends at 0°."
+}
+
+test "another word that's tried out has its forecast, and so has one that's taken back" {
+  tab = search_in("Back Garden", "cat cat")
+  tab.hover(option("CATCH"))
+  expect sentence(tab) == "1 of 5 would help. Ends at 0°."
+  tab.hover(option("CAT"))
+  expect sentence(tab) == "CAT has been used, and words can't be repeated."
+  tab.click("Take back")
+  expect sentence(tab) == "3 of 3 would help. Ends at 18°."
+}

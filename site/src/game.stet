@@ -160,7 +160,7 @@ pub fn queue(word: Str) {
   save_words()
 }
 
-fn explain(refusal: Refusal, word: Str) -> Text {
+pub fn explain(refusal: Refusal, word: Str) -> Text {
   match refusal {
     :finished => "She has all the words she needs."
     :unlisted => "{word} isn't in her list."
