@@ -68,10 +68,19 @@ view Instructions() {
     </p>
     <h3>"Find a word"</h3>
     <p>
-      "The chart shows what a word would do before you queue it. Type " <b class="back">"<"</b>
-      " for any vowel and " <b class="forward">">"</b>
-      " for any consonant to search by rhythm. Backspace in the empty field takes a word back."
+      "Each word in the list shows the height that it would leave her at if you queued it next, and whether it would win the prize or let her step off. One that she'd refuse shows “used” or “too high”. The chart shows a word beat by beat. Backspace in the empty field takes a word back."
     </p>
+    <h3>"Search by rhythm"</h3>
+    <p>
+      "Type " <b class="back">"<"</b> " for any vowel and " <b class="forward">">"</b>
+      " for any consonant, or press " <b>"Her signs"</b> " to copy them from the chart. "
+      "Signs alone give one row for each rhythm, since its words all do the same. To see the others, press “more”, or the Right arrow once the arrow keys are on the row."
+    </p>
+    <p>
+      "Rows that start with your signs come first. " <b>"Near fits"</b>
+      " follow, where at least four letters agree and at most two don't. The best word may be anywhere in the list."
+    </p>
+    <h3>"Stars"</h3>
     <p>
       "Par earns three stars, and can always be made from the twelve ideas. The rest of the list may do better."
     </p>

@@ -34,3 +34,11 @@ test "the instructions say that the letter that wins the prize helps" {
   tab.click("Help")
   expect tab.has_text(role(:dialog), "But the letter that wins the prize always helps.")
 }
+
+test "the instructions explain outcomes, rows, near fits and Her signs" {
+  tab = open_game()
+  tab.click("Help")
+  for phrase in ["if you queued it next", "one row for each rhythm", "Near fits", "Her signs"] {
+    expect tab.has_text(role(:dialog), phrase)
+  }
+}
