@@ -32,6 +32,17 @@ FAULTS = """(async () => {
     "the controls spill out of their panel": fits(".desk"),
     "the page scrolls sideways": document.documentElement.scrollWidth <= innerWidth,
   };
+
+  // These find the longest words, and the row that has the most.
+  for (const signs of [">", "<", "><>>"]) {
+    const field = document.querySelector("#word");
+    field.value = signs;
+    field.dispatchEvent(new InputEvent("input", { bubbles: true }));
+    await frame();
+    const parts = [...document.querySelectorAll(".words, .words [role=option], .words button")];
+    rules[`a row of ${signs} is cut off`] =
+      parts.length > 60 && parts.every(part => part.scrollWidth <= part.clientWidth + 1);
+  }
   return Object.keys(rules).filter(fault => !rules[fault]);
 })()"""
 

@@ -8,6 +8,7 @@ checks that such a ride comes back whole.
 import json
 
 from chromium import open_browser
+from rides import long_ride
 
 # Records when each note is due, on the sound's own clock.
 LISTEN = """
@@ -15,23 +16,6 @@ LISTEN = """
   const start = OscillatorNode.prototype.start;
   OscillatorNode.prototype.start = function (when) { notes.push(when); start.call(this, when) };
 """
-
-
-def long_ride():
-    """Goes round the list until no unused word keeps her short of the Back Garden's branch, at 36°."""
-    unused = open("site/src/words.txt").read().split()
-    ride, angle, count = [], 0, None
-    while count != len(ride):
-        count = len(ride)
-        for word in list(unused):
-            angles = [angle]
-            for letter in word:
-                angles.append((6 if letter in "AEIOU" else -6) - angles[-1])
-            if all(abs(each) < 36 for each in angles):
-                unused.remove(word)
-                ride.append(word)
-                angle = angles[-1]
-    return ride
 
 
 def wait_until(browser, condition):
