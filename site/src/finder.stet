@@ -59,6 +59,7 @@ pub view Finder() {
   }
 
   fn toggle(row: Row) {
+    @hovered = none
     if @opened.find(row.shown) is some(at) {
       _ = @opened.remove(at)
     } else {

@@ -1,6 +1,7 @@
+import random
 import test_tabs { BrowserTab, css, open_blank_tab, role }
 import ./helpers {
-  choose, enter, height, listed, notice, open_game, option, queued_words, wait_beats,
+  choose, enter, height, listed, notice, open_game, option, queued, queued_words, wait_beats,
 }
 
 with test_tabs
@@ -176,7 +177,8 @@ fn outcomes(tab: BrowserTab, chosen: [Text]) -> List<Text> {
   expect captions.size == spelled.size
   chosen.map(word => {
     caption = captions[spelled.find(word) else panic("{word} isn't in the list")]
-    expect tab.count(role(:option, "{word}, {caption}")) == 1
+    more = tab.texts(css("button[aria-label$=' more like {word}']"))
+    expect tab.count(role(:option, (["{word}, {caption}"] + more).join(", "))) == 1
     caption
   })
 }
@@ -432,4 +434,58 @@ test "another word that's tried out has its forecast, and so has one that's take
   expect sentence(tab) == "CAT has been used, and words can't be repeated."
   tab.click("Take back")
   expect sentence(tab) == "3 of 3 would help. Ends at 18°."
+}
+
+test "closing a row by the keys tries out its word, wherever the pointer was left" {
+  tab = search_in("School Yard", ">><")
+  for key in ["down", "down", "down", "right"] { tab.press_in("Next word", key) }
+  tab.hover(option("GNU"))
+  tab.press("left")
+  expect forecast_shown(tab).ends_with("Ends at 25°.")
+}
+
+// Looks for a word by Her signs or at random, and opens a row. None of that may change her ride.
+fn browse(tab: BrowserTab, edit dice: random.Rng) {
+  before = (queued(tab), tab.stored(:local, "pumping-the-swing-ride-seaside"))
+  tab.type("Next word", List.filled_by(5, _ => Text(["<", ">"][dice.below(2)])).join(""))
+  if dice.below(3) > 0 and not tab.is_disabled("Her signs") { tab.click("Her signs") }
+  for key in ["down", "right"] { tab.press_in("Next word", key) }
+  expect (queued(tab), tab.stored(:local, "pumping-the-swing-ride-seaside")) == before
+}
+
+test "whatever the list shows for a word is what happens once it's picked" {
+  set_time_limit(120s)
+  tab = search_in("Seaside", "")
+  tab.set_frame_rate(2)
+  var dice = random.new(1), seen = Set<Text>()
+  for _ in 0..14 {
+    browse(tab, edit dice)
+    (before, goals_done) = (queued_words(tab), tab.count(css(".goals .done")))
+    word = listed(tab)[dice.below(3)]
+    caption = outcomes(tab, [word])[0]
+    tab.click(option(word))
+    wait_beats(word.size + 2)
+
+    expect queued_words(tab) == before + [word]
+    expect caption == match tab.count(css(".goals .done")) {
+      2 => "steps off at {height(tab)}"
+      1 if goals_done == 0 => "wins the sun hat, {height(tab)}"
+      else => height(tab)
+    }
+
+    seen.add(caption.cut(' ').0)
+    if caption.starts_with("steps off") { tab.click("Take back") }
+    if dice.below(4) == 0 { tab.reload() }
+  }
+
+  expect seen.has("wins") and seen.has("steps")
+}
+
+test "a row's word that's shown as too high is refused for that" {
+  tab = search_in("Back Garden", "banana tomato ><><><")
+  word = listed(tab)[0]
+  expect outcomes(tab, [word]) == ["too high"]
+  tab.click(option(word))
+  expect notice(tab) == "{word} would take her past 90°, and the ropes would go slack."
+  expect queued_words(tab) == ["BANANA", "TOMATO"] and tab.value("Next word") == "><><><"
 }
