@@ -168,6 +168,13 @@ pub fn guidance(ride: Ride, draft: Str) -> Guidance {
 
 // The signs that come straight after the queued words, as a search. It's empty if there are none.
 pub fn next_signs(ride: Ride) -> Text {
+  claim match guidance(ride, "") {
+    :signs(beats) => result.size == beats.size and every at, beat in beats {
+      result[at] == if beat.lean == :back { '<' } else { '>' }
+    }
+    else => result.is_empty()
+  }
+
   :signs(beats) = guidance(ride, "") else return ""
   var signs = ""
   for beat in beats { signs.add(words.sign_of(beat.lean)) }

@@ -1,12 +1,23 @@
 // What would come of queueing a word next, as the list shows it.
 import ./course { end_of }
-import ./ride { Ride }
+import ./ride { Ride, prize_is_kept }
 import ./swing { Tenths, degrees }
+import ./words
 
 // A word that she'd accept has the height that it would leave her at.
 pub type Outcome = used | too_high | steps_off(Tenths) | wins_prize(Tenths) | swings_on(Tenths)
 
 pub fn outcome_of(ride: Ride, word: Str) -> Outcome? {
+  claim (result is none) == (ride.is_finished() or not words.all.has(word))
+  claim if result is some(shown) {
+    (shown == :used) == any turn in ride.turns { turn.word == word }
+  }
+
+  // A word shows a height exactly when she'd accept it.
+  claim (result is some(:steps_off(_) | :wins_prize(_) | :swings_on(_)))
+    == (ride.refusal(word) is none)
+  claim (result == :too_high) == (ride.refusal(word) == :too_high)
+
   match ride.refusal(word) {
     some(:finished) | some(:unlisted) => none
     some(:repeated) => :used
@@ -18,6 +29,36 @@ pub fn outcome_of(ride: Ride, word: Str) -> Outcome? {
       if end.aim != ride.end().aim { :wins_prize(height) } else { :swings_on(height) }
     }
   }
+}
+
+// What's shown for a word is just what's true of the ride that has it next.
+pub proof fn outcomes_come_true(before: Ride, word: Str, after: Ride) {
+  spec count = before.turns.size
+
+  require identical(after.course, before.course) and after.turns.size == count + 1
+  require after.turns[..count] == before.turns and after.turns[count].word == word
+
+  spec height = after.end().motion.height()
+  spec had_prize = any turn in before.turns {
+    any beat in turn.beats { beat.peak >= before.course.branch }
+  }
+
+  spec reaches = any beat in after.turns[count].beats { beat.peak >= before.course.branch }
+  claim if after.is_finished() {
+    outcome_of(before, word) == :steps_off(height)
+  } else if reaches and not had_prize {
+    outcome_of(before, word) == :wins_prize(height)
+  } else {
+    outcome_of(before, word) == :swings_on(height)
+  }
+
+  prove after.turns[count].beats == before.course.perform(before.end(), word)
+  prove not before.is_finished() and words.is_listed(word)
+  prove not before.has_used(word)
+  prove before.refusal(word) is none
+  words.listed_words_are_capitals(word)
+  prove after.end() == end_of(after.turns[count].beats, before.end())
+  prize_is_kept(before)
 }
 
 pub fn Outcome.describe(self, prize: Str) -> Text {

@@ -182,6 +182,21 @@ pub proof fn finishing_is_granted(ride: Ride, reached_in: Size, reached_on: Size
   slows_down_for_good(ride, reached_in + 1, low_after + 1)
 }
 
+// She's slowing down exactly when some beat of the ride has got to the branch.
+pub proof fn prize_is_kept(ride: Ride) {
+  claim (ride.end().aim == :slow_down) == any turn in ride.turns {
+    any beat in turn.beats { beat.peak >= ride.course.branch }
+  }
+
+  prove every at in 0..ride.turns.size {
+    if position_after(ride.turns, at + 1).aim == :slow_down { ride.end().aim == :slow_down }
+  } by {
+    if position_after(ride.turns, at + 1).aim == :slow_down {
+      slows_down_for_good(ride, at + 1, ride.turns.size)
+    }
+  }
+}
+
 proof fn slows_down_for_good(ride: Ride, earlier: Size, later: Size) {
   require earlier <= later <= ride.turns.size
   require position_after(ride.turns, earlier).aim == :slow_down

@@ -90,11 +90,11 @@ fn stands_for(sought: u8, letter: u8) -> Bool {
   }
 }
 
-fn fits(word: Str, search: Str) -> Bool {
+pub fn fits(word: Str, search: Str) -> Bool {
   word.size >= search.size and search.size.all_below(at => stands_for(search[at], word[at]))
 }
 
-spec fn starts_like(word: Str, search: Str) -> Bool {
+pub spec fn starts_like(word: Str, search: Str) -> Bool {
   word.size >= search.size and every at in 0..search.size {
     is_vowel = "AEIOU".bytes.has(word[at])
     if search[at] == '<' {
