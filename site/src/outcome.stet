@@ -53,11 +53,7 @@ pub proof fn outcomes_come_true(before: Ride, word: Str, after: Ride) {
   }
 
   prove after.turns[count].beats == before.course.perform(before.end(), word)
-  prove not before.is_finished() and words.is_listed(word)
-  prove not before.has_used(word)
-  prove before.refusal(word) is none
   words.listed_words_are_capitals(word)
-  prove after.end() == end_of(after.turns[count].beats, before.end())
   prize_is_kept(before)
 }
 

@@ -190,10 +190,6 @@ pub proof fn prize_is_kept(ride: Ride) {
 
   prove every at in 0..ride.turns.size {
     if position_after(ride.turns, at + 1).aim == :slow_down { ride.end().aim == :slow_down }
-  } by {
-    if position_after(ride.turns, at + 1).aim == :slow_down {
-      slows_down_for_good(ride, at + 1, ride.turns.size)
-    }
   }
 }
 

@@ -222,9 +222,7 @@ pub proof fn no_word_is_lost(signs: Str, used: Set<Text>, word: Text) {
 
   if near_fits(signs, used) returns rows {
     in_one_row_at_most(rows, used, word)
-    prove every row in rows { stays_together(row, signs) } by {
-      rows_stay_together(row, used, signs)
-    }
+    prove every row in rows { stays_together(row, signs) }
   }
 }
 
