@@ -4,7 +4,7 @@ A word game in a web page. A girl on a swing has nobody to push her, so she perf
 
     stet run --watch    # serves it at http://127.0.0.1:8080
     stet test           # runs the tests, which need Node 22.15 or later, and Chromium
-    stet test --scripts # also checks large text and a reopened ride, which needs Python 3.10 or later
+    stet test --scripts # also checks large text, typing speed and a reopened ride, which needs Python 3.10 or later
     stet prove          # proves the claims
     stet release        # writes the site to site/dist
 
@@ -76,6 +76,10 @@ These are proved:
 - No ride finishes unless she has reached the branch, and is down to the height for stepping off. Once she has reached it, the first word that leaves her that low does finish the ride, and she steps off exactly when its last letter is over.
 - The picture is never told that she has the prize before the beat that reaches the branch, and always is after that beat.
 - A search finds exactly the listed words that start with its letters and signs, shortest first. A sign in a search means the lean that it was written for.
+- A search of signs alone loses no word. Each listed word that starts like that, or is a near fit, is in exactly one row of the right part, and no other word is in any. A row has just the words of its own rhythm, in the list's order, and shows the first that's unused, or else the first. Opening it offers them all.
+- The rows of both parts are in the order given above.
+- A listed word has an outcome exactly while the ride is unfinished. It's "used" exactly when the word has been queued, and otherwise "too high" exactly when she'd refuse it. If she accepts it, the outcome has the height that it leaves her at, and tells truly whether she steps off, or else first reaches the branch during it.
+- Her signs are the chart's signs after the queued words, and there are none only where the chart has none.
 - What's typed is never cut down to twelve letters or fewer, and no listed word is longer than that.
 - The beats that are forecast for a listed word are the ones that she'd perform if she accepted it.
 - Whenever the chart gives signs, following them lets her step off within 80 beats, however many the player takes before looking again. No sign takes her past 90° at any moment of its beat, and a word whose rhythm is what's typed and then the signs is never refused as too high.
@@ -94,6 +98,11 @@ These are only tested:
 - Every playground can be finished in par with its twelve ideas, and all but the first can be finished under par with other words. Par isn't the least possible.
 - Saved rides stay good. Tests hold a record of each playground's swing, goals and par, the word list, the arithmetic's rounding and the saved names, since changing any of those can void a saved ride or change its stars.
 - Which letters and signs are kept of what's typed, that more than twelve get no forecast and no signs, and the sentence that describes a forecast.
+- That the word list is in alphabetical order, on which the order within a row rests. The rows are also compared with a slow model.
+- The list on the page: the wording of outcomes and what a screen reader is given, opening rows by pointer and keyboard, the counts, sixty rows at a time, and the sentence for a used word. Its outcomes are read back after Take back, a change of playground and a reload, and compared with what then happens.
+- That searching, opening a row and Her signs leave her ride as it was, and that the list holds still while she performs.
+- That a tap on Her signs leaves the field without the focus. It hasn't been tried on a real phone, nor the list with a real screen reader.
+- That the list keeps up with typing, even after 2,000 words, and that its rows fit a small phone and large text.
 - That there are signs: in every playground, from rest and after every first word, and along random rides wherever either lean keeps her within 90°.
 - That the signs stop as soon as she could step off.
 - That the prize comes away within a degree of the branch, on each playground's solution.
@@ -112,7 +121,7 @@ It's all in site/src.
 
 | Part | Files |
 |-|-|
-| The rules, which have no vars or views | rhythm, swing, course, ride, performance, bookmark, words, playgrounds, forecast, progress, tune |
+| The rules, which have no vars or views | rhythm, swing, course, ride, performance, bookmark, words, rows, playgrounds, forecast, outcome, progress, tune |
 | The state | game, saving |
 | The views | app, finder, queue, goals, scores, help, sound |
 | The canvases | scene and chart, drawn with acting, rig, girl, backdrop, trees, prizes, themes, ink and geometry |
@@ -120,6 +129,7 @@ It's all in site/src.
 The page uses Stet's look, icons, tabs, dialog and toasts. It leaves these parts:
 
 - **The combobox's ready-made view.** Its list either floats over the page, or stays open with an option already chosen, so that Enter could queue a word that wasn't typed. The finder uses the combobox's `choices` for its keys, under a list of its own.
+- **extra/tree_view and extra/data_table, for the rows.** Each has its own focus and keys, and the tree takes typed letters. Here the focus stays in the field, whose arrow keys go through the words.
 - **storage's slots and records, for unfinished rides.** One slot would let damage to a ride cost the others, and records aren't there until a moment after the page opens. So each ride has its own key in `Storage`.
 - **extra/undo.** A ride is a list of words, so taking one back only shortens it.
 - **extra/sortable.** She starts on a word as soon as it's queued, so the queue can't be reordered.

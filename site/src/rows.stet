@@ -25,31 +25,35 @@ type Index { groups: Map<List<Lean>, List<Text>> }
   claim every word in words.all { @groups.has(rhythm_of(word)) }
   claim every rhythm, alike in @groups { alike.size > 0 and alike == listed_with(rhythm) }
 
-spec fn listed_with(rhythm: [Lean]) -> [Text] {
-  words.all.filter(word => rhythm_of(word) == rhythm)
-}
-
 fn Index.new() -> Index {
   Index { groups: words.all.group_by(word => rhythm_of(word)) }
 }
 
 const index = Index()
 
+fn Index.rows(self, used: Set<Text>) -> List<Row> {
+  claim have_own_rhythms(result)
+  claim every row in result { is_whole(row, used) }
+  claim every word in words.all {
+    any row in result { row.words.has(word) }
+  }
+
+  @groups.map((_, alike) => row_of(alike, used))
+}
+
+fn row_of(alike: [Text], used: Set<Text>) -> Row {
+  require alike.size > 0
+  claim result.words == alike and alike.has(result.shown)
+  claim shows_first_unused(result, used)
+
+  Row { words: alike, shown: alike.first_where(word => not used.has(word)) else alike[0] }
+}
+
 pub fn is_all_signs(search: Str) -> Bool {
   claim result == (search.size > 0 and every sign in search.bytes { sign == '<' or sign == '>' })
 
   not search.is_empty() and search.bytes.all(sign => sign is '<' | '>')
 }
-
-// A row has just the listed words of one rhythm, in the list's order. It shows the first that's
-// unused, or else the first.
-spec fn is_whole(row: Row, used: Set<Text>) -> Bool {
-  row.words.has(row.shown)
-    and row.words == listed_with(rhythm_of(row.shown))
-    and shows_first_unused(row, used)
-}
-
-spec fn have_own_rhythms(rows: [Row]) -> Bool { rows.all_distinct(row => rhythm_of(row.shown)) }
 
 // The rows that start with the signs. `used` has the words that have been queued.
 pub fn fitting(signs: Str, used: Set<Text>) -> List<Row> {
@@ -76,22 +80,6 @@ pub fn fitting(signs: Str, used: Set<Text>) -> List<Row> {
   found = rows.filter(row => words.fits(row.shown, signs))
   prove have_own_rhythms(found)
   found.sorted_by(row => (row.shown.size != signs.size, -row.shown.size, row.shown[..]))
-}
-
-spec fn agreeing(word: Str, signs: Str) -> Int {
-  range_list(0, min(word.size, signs.size))
-    .count(at => "AEIOU".bytes.has(word[at]) == (signs[at] == '<'))
-}
-
-spec fn disagreeing(word: Str, signs: Str) -> Int {
-  min(word.size, signs.size) - agreeing(word, signs)
-}
-
-spec fn is_near(word: Str, signs: Str) -> Bool {
-  signs.size <= 12
-    and not starts_like(word, signs)
-    and agreeing(word, signs) >= 4
-    and disagreeing(word, signs) <= 2
 }
 
 // The other rows that come close. What's too long to be a word has none.
@@ -150,22 +138,18 @@ fn compare(word: Str, signs: Str) -> (Int, Int) {
   (same, compared - same)
 }
 
-fn Index.rows(self, used: Set<Text>) -> List<Row> {
-  claim have_own_rhythms(result)
-  claim every row in result { is_whole(row, used) }
-  claim every word in words.all {
-    any row in result { row.words.has(word) }
-  }
+// The rest is for the claims, and never runs.
 
-  @groups.map((_, alike) => row_of(alike, used))
+spec fn listed_with(rhythm: [Lean]) -> [Text] {
+  words.all.filter(word => rhythm_of(word) == rhythm)
 }
 
-fn row_of(alike: [Text], used: Set<Text>) -> Row {
-  require alike.size > 0
-  claim result.words == alike and alike.has(result.shown)
-  claim shows_first_unused(result, used)
-
-  Row { words: alike, shown: alike.first_where(word => not used.has(word)) else alike[0] }
+// A row has just the listed words of one rhythm, in the list's order. It shows the first that's
+// unused, or else the first.
+spec fn is_whole(row: Row, used: Set<Text>) -> Bool {
+  row.words.has(row.shown)
+    and row.words == listed_with(rhythm_of(row.shown))
+    and shows_first_unused(row, used)
 }
 
 spec fn shows_first_unused(row: Row, used: Set<Text>) -> Bool {
@@ -177,6 +161,24 @@ spec fn shows_first_unused(row: Row, used: Set<Text>) -> Bool {
         every earlier in 0..at { used.has(row.words[earlier]) }
       }
   }
+}
+
+spec fn have_own_rhythms(rows: [Row]) -> Bool { rows.all_distinct(row => rhythm_of(row.shown)) }
+
+spec fn agreeing(word: Str, signs: Str) -> Int {
+  range_list(0, min(word.size, signs.size))
+    .count(at => "AEIOU".bytes.has(word[at]) == (signs[at] == '<'))
+}
+
+spec fn disagreeing(word: Str, signs: Str) -> Int {
+  min(word.size, signs.size) - agreeing(word, signs)
+}
+
+spec fn is_near(word: Str, signs: Str) -> Bool {
+  signs.size <= 12
+    and not starts_like(word, signs)
+    and agreeing(word, signs) >= 4
+    and disagreeing(word, signs) <= 2
 }
 
 // A search of signs can't tell two words of one rhythm apart.
