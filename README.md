@@ -10,6 +10,10 @@ A word game in a web page. A girl on a swing has nobody to push her, so she perf
 
 It's written in Stet, whose pages are experimental. It has only been tried in Chromium.
 
+## An open question for the owner
+
+What should removing a word do when she couldn't perform the later words without it? They might take her past 90°, or let her step off with words still to come. Dropping them would take out more than that one word, and keeping them would break the game's rules. So **the removal is refused**, nothing changes, and the page names the word that's in the way. In the Back Garden, CAT can't be removed from BANANA, CAT, TOMATO, LEMON, which would go too high, or from BANANA, CAT, ANIMAL, MOON, which would end at ANIMAL.
+
 ## How to play
 
 - Type a word and press Enter or Space, or pick one from the list. She knows about 3,200.
@@ -17,6 +21,7 @@ It's written in Stet, whose pages are experimental. It has only been tried in Ch
 - To search by rhythm, type `<` for any vowel and `>` for any consonant. A comma and a full stop work too. **Her signs** copies them from the chart.
 - A search of signs alone gives a row for each rhythm, and then the near fits. Press a row's **5 more** to see its other words. From the keyboard, Right opens the row that the arrows are on and Left closes it, or Tab reaches the button and then the words.
 - **Take back**, or Backspace in the empty field, removes the last word. **Hint** gives away one word.
+- The bin beside a queued word, named **Remove MOON** and so on, takes out just that word.
 - Par or better earns three stars, and up to two over earns two. Your best rides and your unfinished ones are saved in the browser.
 
 ## Where the brief was silent
@@ -32,7 +37,15 @@ It's written in Stet, whose pages are experimental. It has only been tried in Ch
 - The field holds up to 24 letters and signs. Her longest words have twelve, so anything longer matches nothing, gets no forecast and no signs, and is refused and left in the field to be mended.
 - The forecast goes by rhythm alone, so it's given for anything up to twelve letters, even a word that's unlisted. It's for the word under the pointer or the arrow keys if there is one, though Space always queues what's typed.
 - While the field holds exactly a used word, and no other is being tried out, the sentence under it says that it's used. The chart still draws it, since it may be the start of a longer word. Once she has all her words, the sentence says that instead.
-- A word that's taken back can be used again, and each playground starts with every word unused.
+- A word that's taken back or removed can be used again, and each playground starts with every word unused.
+
+## Removing a word
+
+- The later words stay in their order and close the gap, unless she couldn't perform them all, as above. The last word can always be removed, which is the same as Take back.
+- If she hasn't started on the word, she carries on. Otherwise she goes back to the end of the word before it, or to rest, and performs the later words afresh. If they now finish the ride, it scores when she steps off.
+- What's typed in the field stays, and so does every score.
+- From the keyboard, the focus goes to the next word's button, or else the previous word's, or else the field. If the removal is refused, it stays where it is. A click or a tap gives it to none of those.
+- A double click, or Enter held down, removes only one word.
 
 ## The list
 
@@ -44,12 +57,13 @@ It's written in Stet, whose pages are experimental. It has only been tried in Ch
 - Each part says how many rows it has. Sixty are shown at a time, in all, and an open row counts as one.
 - Any number of rows can be open. When the search or her words change, they close, and the list goes back to its top.
 - **Her signs** replaces what's in the field with the signs that come straight after the queued words, whatever is typed or tried out. It's disabled when there are none. It doesn't bring up a phone's keyboard.
+- The four search buttons are on one line where they fit, and otherwise two and two.
 
 ## What's saved
 
 - Each playground's queued words are saved whenever they change. What's typed in the field isn't.
 - After a reload she takes up from the start of the word that she was on, or waits if she had done them all. She performs only in the playground on show, and her tune is silent until the first click or key press.
-- A score counts only once she has stepped off. That ride then doesn't come back, even if it was being watched again. Taking back one of its words makes it an unfinished ride again.
+- A score counts only once she has stepped off. That ride then doesn't come back, even if it was being watched again. Taking back or removing one of its words makes it an unfinished ride again.
 - The page opens at the playground that was last on show, if that has words waiting. Otherwise it opens at the first that has no score, or the Back Garden if they all have one. A window that's reloaded goes by the playground that it last chose or played, and a new one by the last in any window.
 - A saved ride comes back as far as the first word that she'd refuse. One that can't be read is dropped, and costs no score and no other ride.
 - Windows that play different playgrounds keep each other's words. In the same playground, the later change of words wins, and performing or stepping off doesn't undo it. A window doesn't see another's changes to a playground that it has already shown until it's reloaded.
