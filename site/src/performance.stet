@@ -97,6 +97,14 @@ pub fn Performance.keep_first(edit self, count: Size) {
   @elapsed_ms = min(@elapsed_ms, letters_in(@ride.turns) * beat_ms)
 }
 
+// If she had started on the word, she goes back to the end of the one before it.
+pub fn Performance.remove(edit self, at: Size) {
+  require at < @ride.turns.size
+
+  @ride.remove(at)
+  @elapsed_ms = min(@elapsed_ms, letters_in(@ride.turns[..at]) * beat_ms)
+}
+
 pub fn Performance.rewind(edit self) {
   claim identical(@ride, old @ride) and @elapsed_ms == 0
 

@@ -36,6 +36,17 @@ test "taking back a word rewinds her only if she had started it" {
   expect show.elapsed_ms == 1800 and not show.is_playing() and show.ride.words() == ["CAT"]
 }
 
+test "removing a word rewinds her only if she had started it" {
+  (before, after) = each((0, 0), (1799, 1799), (1800, 1800), (1801, 1800), (6000, 1800))
+  var show = Performance(short)
+  for word in ["CAT", "MOON", "OWL"] { show.add(word) }
+  show.advance(before)
+  show.remove(1)
+  expect show.elapsed_ms == after and show.ride.words() == ["CAT", "OWL"] and show.is_playing()
+  show.remove(0)
+  expect show.elapsed_ms == 0 and show.now()?.letter == "O"
+}
+
 test "the picture is given the letter that she's on, and the angle partway through it" {
   var show = Performance(short)
   expect show.now() is none and show.degrees() == 0.0

@@ -119,6 +119,25 @@ pub fn Ride.keep_first(edit self, count: Size) {
   @turns.truncate(count)
 }
 
+// Why the later words can't close the gap that a word would leave.
+pub type Obstacle = too_high(word: Text) | steps_off_after(word: Text)
+
+// Takes out one word and no other, so it's refused unless she can perform all the rest.
+pub fn Ride.remove(edit self, at: Size) {
+  require at < @turns.size
+
+  var others = @words()
+  _ = others.remove(at)
+  shorter = ride_until_refused(@course, others)
+  kept = shorter.turns.size
+  if kept < others.size {
+    if shorter.is_finished() { fail Obstacle.steps_off_after(others[kept - 1]) }
+    fail Obstacle.too_high(others[kept])
+  }
+
+  self = shorter
+}
+
 pub spec fn is_made_of(ride: Ride, course: Course, queued: [Text]) -> Bool {
   identical(ride.course, course)
     and ride.turns.size == queued.size

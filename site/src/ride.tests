@@ -50,6 +50,30 @@ test "a word that's taken back can be used again, and leaves no trace" {
   expect ride == after(["MOON", "BANANA"])
 }
 
+test "a word that's removed leaves no trace on the later ones, and can be used again" {
+  var ride = after(["BANANA", "CAT", "TOMATO"])
+  ride.remove(1)
+  expect ride == after(["BANANA", "TOMATO"]) and ride.end().motion.height() == 720
+  ride.add("CAT")
+  expect ride.words() == ["BANANA", "TOMATO", "CAT"]
+}
+
+test "a word stays if a later one would then be too high, even partway through" {
+  later = each("LEMON", "BABOON")
+  var ride = after(["BANANA", "CAT", "TOMATO", later])
+  expect ride.remove(1) fails Obstacle.too_high(word) and word == later
+  expect ride == after(["BANANA", "CAT", "TOMATO", later])
+}
+
+test "a word stays if she'd then step off with words to come, but not if it's after the last" {
+  var ride = after(["BANANA", "CAT", "ANIMAL", "MOON"])
+  expect ride.remove(1) fails Obstacle.steps_off_after("ANIMAL")
+  expect ride == after(["BANANA", "CAT", "ANIMAL", "MOON"])
+  ride.remove(3)
+  ride.remove(1)
+  expect ride.words() == ["BANANA", "ANIMAL"] and ride.is_finished()
+}
+
 test "the gaps between words make no difference to the swing" (picks: List<u16>) {
   var ride = Ride(Course { ..short, swing: Swing(3.5, 20) })
   for pick in picks {
