@@ -1,7 +1,8 @@
 import random
 import test_tabs { BrowserTab, css, open_blank_tab, role }
 import ./helpers {
-  choose, enter, height, listed, notice, open_game, option, queued, queued_words, wait_beats,
+  choose, enter, height, listed, notice, open_game, option, outcomes, queued, queued_words,
+  search_in, wait_beats,
 }
 
 with test_tabs
@@ -171,18 +172,6 @@ test "Enter, Space and Queue all refuse a word that's too long, and leave it in 
     == ["{word} isn't in her list.", "Her longest words have twelve letters."]
 }
 
-// What the list shows beside each of these words. A screen reader has to be told the same.
-fn outcomes(tab: BrowserTab, chosen: [Text]) -> List<Text> {
-  (spelled, captions) = (listed(tab), tab.texts(css("[role=option] .outcome")))
-  expect captions.size == spelled.size
-  chosen.map(word => {
-    caption = captions[spelled.find(word) else panic("{word} isn't in the list")]
-    more = tab.texts(css("button[aria-label$=' more like {word}']"))
-    expect tab.count(role(:option, (["{word}, {caption}"] + more).join(", "))) == 1
-    caption
-  })
-}
-
 test "each idea shows what it would do after the queued words, however far she has got" {
   tab = open_game()
   expect listed(tab).join(" ")
@@ -222,13 +211,6 @@ fn lines(tab: BrowserTab) -> List<Text> { tab.texts(css(".line")) }
 
 fn on_arrows(tab: BrowserTab) -> List<Text> {
   tab.texts(css("[role=option][aria-selected=true] .spelling"))
-}
-
-fn search_in(title: Str, typed: Str) -> BrowserTab {
-  tab = open_game()
-  choose(tab, title)
-  tab.paste("Next word", typed)
-  tab
 }
 
 test "a search of signs has a row for each rhythm, sixty at a time" {

@@ -6,7 +6,7 @@ import ./forecast { Guidance }
 import ./performance { Performance, beat_ms }
 import ./playgrounds { Place }
 import ./progress { Progress }
-import ./ride { Refusal, highest }
+import ./ride { Obstacle, Refusal, highest }
 import ./saving
 import ./swing { degrees }
 import ./words
@@ -184,6 +184,28 @@ fn keep_first(count: Size) {
   if count >= @current.turns.size { return }
   @show.keep_first(count)
   save_words()
+}
+
+// Returns false if the word has to stay. The reason is a toast, since the notice is out of sight on
+// a phone, and gone once she has stepped off.
+pub fn remove(at: Size) -> Bool {
+  @notice = ""
+  @show.remove(at) catch obstacle {
+    toasts.show(explain_staying(obstacle, @current.turns[at].word), kind: :warning, duration: 8s)
+    return false
+  }
+
+  save_words()
+  true
+}
+
+fn explain_staying(obstacle: Obstacle, word: Str) -> Text {
+  match obstacle {
+    :too_high(later) =>
+      "{word} can't be removed: {later} would then take her past {degrees(highest)}."
+    :steps_off_after(last) =>
+      "{word} can't be removed: she'd then step off after {last}, with words still to come."
+  }
 }
 
 fn save_words() {

@@ -1,4 +1,4 @@
-import test_tabs { BrowserTab, css, open_tab, wait }
+import test_tabs { BrowserTab, css, open_tab, role, wait }
 
 // Fewer frames make a ride quicker to test.
 pub fn open_game() -> BrowserTab {
@@ -9,6 +9,13 @@ pub fn open_game() -> BrowserTab {
 
 pub fn choose(tab: BrowserTab, title: Str) { tab.click(css("[role=tab]", showing: title)) }
 
+pub fn search_in(title: Str, typed: Str) -> BrowserTab {
+  tab = open_game()
+  choose(tab, title)
+  tab.paste("Next word", typed)
+  tab
+}
+
 pub fn enter(tab: BrowserTab, word: Str) {
   tab.type("Next word", word)
   tab.press_in("Next word", "enter")
@@ -18,6 +25,18 @@ pub fn enter(tab: BrowserTab, word: Str) {
 pub fn listed(tab: BrowserTab) -> List<Text> { tab.texts(css("[role=option] .spelling")) }
 
 pub fn option(word: Str) -> Text { css("[role=option] .spelling", text: word) }
+
+// What the list shows beside each of these words. A screen reader has to be told the same.
+pub fn outcomes(tab: BrowserTab, chosen: [Text]) -> List<Text> {
+  (spelled, captions) = (listed(tab), tab.texts(css("[role=option] .outcome")))
+  expect captions.size == spelled.size
+  chosen.map(word => {
+    caption = captions[spelled.find(word) else panic("{word} isn't in the list")]
+    more = tab.texts(css("button[aria-label$=' more like {word}']"))
+    expect tab.count(role(:option, (["{word}, {caption}"] + more).join(", "))) == 1
+    caption
+  })
+}
 
 // Waits until she's partway through the letter after these.
 pub fn wait_beats(count: Int) { wait(600ms * count + 300ms) }

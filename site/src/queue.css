@@ -5,6 +5,17 @@ small { margin-inline-start: 6px; color: var(--muted-foreground); font: 0.85rem 
 ol { display: flex; flex-wrap: wrap; gap: 0 14px; margin: 0; padding: 0; list-style: none }
 li { position: relative; display: flex; gap: 1px; min-width: 0; margin: 0; padding-bottom: 1rem }
 
+/* On a small phone, a long word's tiles narrow to leave this its room. */
+li button {
+  flex: none;
+  width: 1.75rem;
+  height: 1.75rem;
+  min-height: 0;
+  padding: 0;
+  color: var(--muted-foreground);
+  outline-offset: -2px;
+}
+
 .tile {
   position: relative;
   width: 1.3125rem;

@@ -26,14 +26,26 @@ pub view Queue() {
         <Word
           turn={turn}
           done={game.letters_done - @turns[..at].sum(earlier => earlier.word.size)}
+          on.remove={remove(at, value)}
         />
       }
     </ol>
   </section>
 }
 
-// `done` counts from this word's first letter, and so is negative until she gets to it.
-view Word(turn: Turn, done: Int) {
+// Only the keyboard moves the focus on. After a tap the field would bring up a phone's keyboard,
+// and after a click the next Enter would remove another word.
+fn remove(at: Size, is_by_keyboard: Bool) {
+  if not game.remove(at) or not is_by_keyboard { return }
+  neighbor = game.current.turns.get(at) else game.current.turns.last()
+  Window.focus(if neighbor is some(turn) { button_id(turn.word) } else { "word" })
+}
+
+fn button_id(word: Str) -> HtmlName { "remove-{word}" }
+
+// `done` counts from this word's first letter, and so is negative until she gets to it. `on.remove`
+// tells whether the button was pressed by the keyboard.
+view Word(turn: Turn, done: Int, on.remove: Bool) {
   <li>
     <span class="sr-only">{spoken(turn, done)}</span>
     for at, beat in turn.beats key at {
@@ -47,6 +59,17 @@ view Word(turn: Turn, done: Int) {
         {turn.word[at..at + 1]}
       </span>
     }
+
+    // The second half of a double click lands on the next word's button, and mustn't focus it.
+    <button
+      id={button_id(turn.word)}
+      class="ghost small icon"
+      aria-label="Remove {turn.word}"
+      on.mousedown={if event.click_count > 1 { event.prevent_default() }}
+      on.click={on.remove(event.click_count == 0)}
+    >
+      <Icon name={icons.trash_2}/>
+    </button>
   </li>
 }
 
