@@ -123,7 +123,15 @@ data Visit {
 
 data Model { here: Place = :garden, visits: List<Visit> = [Visit {}, Visit {}] }
 
-type Step = say(Text) | perform(beats: Int) | take_back | start_over | watch_again | switch | reload
+type Step =
+  | say(Text)
+  | perform(beats: Int)
+  | take_back
+  | remove(at: Int)
+  | start_over
+  | watch_again
+  | switch
+  | reload
 
 fn Visit.letters(self) -> Int { @queued.sum(word => word.size) }
 
@@ -172,6 +180,14 @@ fn Model.take_step(edit self, tab: BrowserTab, step: Step) {
       }
     }
     :take_back => if visit.queued.pop() is not none { tab.click("Take back") }
+    :remove(at) => if copy visit.queued.get(at) is some(word) {
+      tab.click("Remove {word}")
+      others = visit.queued.filter(other => other != word)
+      if @ride(others) is not none {
+        visit.performed = min(visit.performed, visit.queued[..at].sum(earlier => earlier.size))
+        visit.queued = others
+      }
+    }
     :start_over => if not visit.queued.is_empty() {
       tab.click("Start over")
       visit.queued = []
@@ -237,19 +253,30 @@ fn Model.choose_step(self, roll: Int) -> Step {
     14..=15 => :watch_again
     16..=18 => :switch
     19..=21 => :perform(4)
-    else => :reload
+    22..=24 => :reload
+    else => :remove(roll % max(@visits[Int(@here)].queued.size, 1))
   }
 }
 
-test "rides and scores in two playgrounds agree with a plain model, whatever the player does" {
-  set_time_limit(120s)
+// Rolls of 25 and over remove a word.
+fn play_at_random(seed: u64, rolls: Int) {
   tab = open_game()
   tab.set_frame_rate(2)
-  var model = Model {}, dice = random.new(each(1, 2, 3))
+  var model = Model {}, dice = random.new(seed)
   for _ in 0..60 {
-    model.take_step(tab, model.choose_step(dice.below(25)))
+    model.take_step(tab, model.choose_step(dice.below(rolls)))
     model.expect_shown(tab)
   }
 
   expect model.visits.any(visit => visit.fewest is not none)
+}
+
+test "rides and scores in two playgrounds agree with a plain model, whatever the player does" {
+  set_time_limit(120s)
+  play_at_random(each(1, 2, 3), 25)
+}
+
+test "rides and scores agree with the plain model when the player also removes words" {
+  set_time_limit(120s)
+  play_at_random(each(1, 4), 31)
 }

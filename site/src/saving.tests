@@ -92,6 +92,16 @@ test "a window that changes no words wipes out none" {
   expect queued_words(one) == ["MOON"]
 }
 
+test "removing a word is a change that wins over another window's, unless it's refused" {
+  (word, left) = each(("MOON", "BANANA CAT ANIMAL"), ("CAT", "OWL"))
+  (one, other) = (open_game(), open_game())
+  one.paste("Next word", "banana cat animal moon ")
+  enter(other, "owl")
+  one.click("Remove {word}")
+  other.reload()
+  expect queued_words(other).join(" ") == left
+}
+
 test "if her words can't be saved, the player is told once and can play on" {
   tab = open_game()
   tab.set_storage_full(true)
