@@ -11,6 +11,8 @@ pub data Acting {
   // These count seconds, and are 0 until the thing has happened.
   since_prize: F64 = 0.0,
   since_step_off: F64 = 0.0,
+  // How far the performance had got on the last frame.
+  elapsed_ms: Int = 0,
 }
 
 pub fn Acting.follow(edit self, show: Performance, seconds: F64) {
@@ -24,6 +26,7 @@ pub fn Acting.follow(edit self, show: Performance, seconds: F64) {
   @lean = ease(@lean, wanted_lean(show), seconds, 0.06)
   @since_prize = if @has_prize(show) { @since_prize + seconds } else { 0.0 }
   @since_step_off = if show.has_stepped_off() { @since_step_off + seconds } else { 0.0 }
+  @elapsed_ms = show.elapsed_ms
 }
 
 fn wanted_lean(show: Performance) -> F64 {
@@ -42,5 +45,8 @@ fn Acting.has_prize(self, show: Performance) -> Bool {
   now = show.now() else return false
   if not now.beat.touches_branch() { return now.beat.after.aim == :slow_down }
   has_arrived = @degrees * 10.0 >= F64(show.ride.course.branch - 10)
-  has_arrived or @since_prize > 0.0 or now.fraction == 1.0
+
+  // Removing a word can send her back to the start of this beat, with the prize still to win.
+  had_arrived = @since_prize > 0.0 and show.elapsed_ms >= @elapsed_ms
+  has_arrived or had_arrived or now.fraction == 1.0
 }

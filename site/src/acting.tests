@@ -51,3 +51,28 @@ test "she hops off only when the last letter of a finished ride is over" {
   expect frames(performing(garden, ["BANANA", "MOON"]), 100)
     .all(frame => frame.since_step_off == 0.0)
 }
+
+test "after a removal, the prize is on its branch until the letter that now reaches it gets there" {
+  var show = performing(garden, ["CAMEL", "APPLE", "EMU"]), acting = Acting {}
+  show.advance(6000)
+  acting.follow(show, 6.0)
+  expect acting.since_prize > 0.0
+
+  // CAMEL leaves her at -30°, and the very next vowel reaches the apple.
+  show.remove(1)
+  show.advance(10)
+  acting.follow(show, 0.01)
+  expect acting.since_prize == 0.0
+  show.advance(580)
+  acting.follow(show, 0.58)
+  expect acting.since_prize > 0.0
+}
+
+test "she holds on to a prize that she won before the word that's removed" {
+  var show = performing(garden, ["BANANA", "CAT", "TOMATO"]), acting = Acting {}
+  show.advance(9000)
+  acting.follow(show, 9.0)
+  show.remove(1)
+  acting.follow(show, 1.0)
+  expect acting.since_prize == 10.0
+}

@@ -12,9 +12,12 @@ live has_sound = storage.slot("pumping-the-swing-sound", true)
 // A browser allows sound only after a click or a key press, so this is made for the first note.
 var audio: AudioContext? = none
 
+// Removing a word during its first letter starts another, though no more letters are done.
+live word_now = game.current.turns.get(game.show.words_done()).map(turn => turn.word)
+
 task accompany {
   run while game.is_playing
-  restart on game.letters_done
+  restart on game.letters_done, @word_now
 
   if not @has_sound.value { return }
   is_last = game.current.is_finished() and game.letters_done == game.beats.size - 1
