@@ -15,7 +15,9 @@ input, form button { height: 2.75rem }
 .feedback { flex: none; min-height: 2.7em; font-size: 0.9rem; line-height: 1.35 }
 .notice { color: var(--hinders); overflow-wrap: anywhere }
 
+/* The buttons wrap in pairs, so that none is left alone on a line. */
 .keys { display: flex; flex-wrap: wrap; gap: 6px }
+.pair { display: flex; flex: auto; gap: 6px }
 .keys .back, .keys .forward { flex: auto; border: 0; font-weight: 700 }
 .keys .signs { flex: auto; font-weight: 700 }
 .keys .back { background: var(--back-tint) }

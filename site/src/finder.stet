@@ -185,36 +185,39 @@ view RhythmKeys() {
   live signs = forecast.next_signs(game.current)
 
   <div class="keys" role="group" aria-label="Search by rhythm">
-    for lean in Lean.all {
-      <button
-        class="small {lean.name}"
-        on.mousedown.prevent={}
-        on.click={game.type_text(game.search + words.sign_of(lean))}
-      >
-        if lean == :back { "< any vowel" } else { "> any consonant" }
-      </button>
-    }
-
-    // This one takes the focus, since any tap can bring a phone's keyboard back while the field has
-    // it.
-    <button
-      class="small signs"
-      disabled={@signs.is_empty()}
-      on.click={
-        game.type_text(@signs)
-        if not event.touch and not event.pen { offer_field() }
+    <div class="pair">
+      for lean in Lean.all {
+        <button
+          class="small {lean.name}"
+          on.mousedown.prevent={}
+          on.click={game.type_text(game.search + words.sign_of(lean))}
+        >
+          if lean == :back { "< any vowel" } else { "> any consonant" }
+        </button>
       }
-    >
-      "Her signs"
-    </button>
-    <button
-      class="small ghost"
-      disabled={game.search.is_empty()}
-      on.mousedown.prevent={}
-      on.click={game.type_text("")}
-    >
-      "Clear"
-    </button>
+    </div>
+    <div class="pair">
+      // This one takes the focus, since any tap can bring a phone's keyboard back while the field
+      // has it.
+      <button
+        class="small signs"
+        disabled={@signs.is_empty()}
+        on.click={
+          game.type_text(@signs)
+          if not event.touch and not event.pen { offer_field() }
+        }
+      >
+        "Her signs"
+      </button>
+      <button
+        class="small ghost"
+        disabled={game.search.is_empty()}
+        on.mousedown.prevent={}
+        on.click={game.type_text("")}
+      >
+        "Clear"
+      </button>
+    </div>
   </div>
 }
 

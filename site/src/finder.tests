@@ -361,6 +361,18 @@ test "on a small phone, every row's word and outcome can be read whole" {
   }
 }
 
+test "no search button is alone on its line" {
+  tab = open_blank_tab()
+  if each(false, true) { tab.add_touch_screen() }
+  tab.visit("/")
+  for width in [320, 360, 390, 412, 440, 600, 1280] {
+    tab.resize(width, 800)
+    boxes = tab.bounding_boxes(css(".keys button"))
+    expect boxes.size == 4 and boxes.all(box => boxes.count(other => other.y == box.y) >= 2)
+    expect not tab.overflows_horizontally(css("html, .keys, .keys button"))
+  }
+}
+
 test "a tap on Her signs leaves the field without the focus, which would bring up a keyboard" {
   tab = open_blank_tab()
   tab.add_touch_screen()
