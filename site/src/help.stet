@@ -80,6 +80,10 @@ view Instructions() {
       "Rows that start with your signs come first. " <b>"Near fits"</b>
       " follow, where at least four letters agree and at most two don't. The best word may be anywhere in the list."
     </p>
+    <h3>"Remove a word"</h3>
+    <p>
+      "The bin beside a queued word removes just that word. If she has started on it, she goes back and performs the later words afresh. It has to stay if they would then take her too high, or let her step off before the last."
+    </p>
     <h3>"Stars"</h3>
     <p>
       "Par earns three stars, and can always be made from the twelve ideas. The rest of the list may do better."

@@ -42,3 +42,9 @@ test "the instructions explain outcomes, rows, near fits and Her signs" {
     expect tab.has_text(role(:dialog), phrase)
   }
 }
+
+test "the instructions explain removing a word" {
+  tab = open_game()
+  tab.click("Help")
+  expect tab.has_text(role(:dialog), "The bin beside a queued word removes just that word.")
+}
