@@ -1,7 +1,7 @@
 // A ride as it's acted out in time. The clock runs only while she has letters left, so when a word
 // was typed makes no difference to what it does.
 import ./course { Beat, Course }
-import ./ride { Refusal, Ride, Turn }
+import ./ride { Obstacle, Refusal, Ride, Turn, is_in_the_way, is_made_of, words_without }
 
 pub const beat_ms = 600
 
@@ -100,6 +100,20 @@ pub fn Performance.keep_first(edit self, count: Size) {
 // If she had started on the word, she goes back to the end of the one before it.
 pub fn Performance.remove(edit self, at: Size) {
   require at < @ride.turns.size
+
+  spec was = old @ride
+  spec rest = words_without(was, at)
+  claim succeeds == any shorter: Ride { is_made_of(shorter, was.course, rest) }
+  claim if succeeds {
+    is_made_of(@ride, was.course, rest) and @ride.turns[..at] == was.turns[..at]
+  }
+
+  claim if succeeds { @elapsed_ms == min(old @elapsed_ms, ms_after(was, at)) }
+  claim if fails { identical(self, old self) }
+  claim if fails Obstacle(obstacle) { is_in_the_way(obstacle, was.course, rest) }
+
+  // A score is recorded as she performs the last letter, so a removal mustn't skip past that.
+  claim if succeeds { not @has_stepped_off() }
 
   @ride.remove(at)
   @elapsed_ms = min(@elapsed_ms, letters_in(@ride.turns[..at]) * beat_ms)

@@ -122,14 +122,47 @@ pub fn Ride.keep_first(edit self, count: Size) {
 // Why the later words can't close the gap that a word would leave.
 pub type Obstacle = too_high(word: Text) | steps_off_after(word: Text)
 
+pub spec fn words_without(ride: Ride, at: Int) -> [Text] {
+  ride.words()[..at] + ride.words()[at + 1..]
+}
+
+// She'd perform some of these words, and then this would stop her short of the next.
+pub spec fn is_in_the_way(obstacle: Obstacle, course: Course, queued: [Text]) -> Bool {
+  any so_far: Ride {
+    count = so_far.turns.size
+    count < queued.size and is_made_of(so_far, course, queued[..count]) and match obstacle {
+      :too_high(word) => word == queued[count] and so_far.refusal(word) == :too_high
+      :steps_off_after(word) => so_far.is_finished() and word == queued[count - 1]
+    }
+  }
+}
+
 // Takes out one word and no other, so it's refused unless she can perform all the rest.
 pub fn Ride.remove(edit self, at: Size) {
   require at < @turns.size
+
+  spec was = old self
+  spec rest = words_without(was, at)
+  claim succeeds == any ride: Ride { is_made_of(ride, was.course, rest) }
+  claim if succeeds {
+    is_made_of(self, was.course, rest) and @turns[..at] == was.turns[..at]
+  }
+
+  claim if fails { identical(self, was) }
+  claim if fails Obstacle(obstacle) { is_in_the_way(obstacle, was.course, rest) }
+
+  // The word is free to be used again, and the player loses no other.
+  claim if succeeds { not @has_used(was.turns[at].word) }
+  claim every other, turn in was.turns { other == at or @has_used(turn.word) }
+
+  // Removing the last word is taking it back.
+  claim if at == was.turns.size - 1 { succeeds and @turns == was.turns[..at] }
 
   var others = @words()
   _ = others.remove(at)
   shorter = ride_until_refused(@course, others)
   kept = shorter.turns.size
+  proof same_words_same_turns(self, shorter, min(at, kept))
   if kept < others.size {
     if shorter.is_finished() { fail Obstacle.steps_off_after(others[kept - 1]) }
     fail Obstacle.too_high(others[kept])
@@ -176,6 +209,15 @@ pub fn ride_of(course: Course, queued: [Text]) -> Ride? {
 
   ride = ride_until_refused(course, queued)
   if ride.turns.size == queued.size { ride } else { none }
+}
+
+proof fn same_words_same_turns(one: Ride, other: Ride, count: Size) {
+  require identical(one.course, other.course)
+  require count <= one.turns.size and count <= other.turns.size
+  require every at in 0..count { one.turns[at].word == other.turns[at].word }
+  claim one.turns[..count] == other.turns[..count]
+
+  if count > 0 { same_words_same_turns(one, other, count - 1) }
 }
 
 // Nobody finishes without having got to the branch, or while she's still swinging too high.
