@@ -4,7 +4,7 @@ A word game in a web page. A girl on a swing has nobody to push her, so she perf
 
     stet run --watch    # serves it at http://127.0.0.1:8080
     stet test           # runs the tests, which need Node 22.15 or later, and Chromium
-    stet test --scripts # also checks large text, typing speed and a reopened ride, which needs Python 3.10 or later
+    stet test --scripts # also checks large text, speed, the tune and a reopened ride, which needs Python 3.10 or later
     stet prove          # proves the claims
     stet release        # writes the site to site/dist
 
@@ -87,6 +87,8 @@ These are proved:
 - The letter during which she first reaches the branch is marked as helping. Any other is, exactly when it moved her height the way that she needed.
 - A ride has only listed words, and none twice. A word is accepted exactly when it's listed, unused, not too high, and the ride isn't already finished. A refused word leaves the ride as it was, and the reason is a true one.
 - Cutting a ride short keeps its earlier words just as they were, and watching it again changes none of them.
+- Removing a word takes out that word and no other, and frees it. The earlier words stay just as they were, and the later ones keep their order, with the marks and heights of the new queue. She goes back to the end of the word before it only if she was beyond that, and is never left already off the swing.
+- A removal is refused exactly when the other words don't make a ride. Then nothing changes, and the reason is a true one. Removing the last word is never refused, and leaves what taking it back would.
 - No ride finishes unless she has reached the branch, and is down to the height for stepping off. Once she has reached it, the first word that leaves her that low does finish the ride, and she steps off exactly when its last letter is over.
 - The picture is never told that she has the prize before the beat that reaches the branch, and always is after that beat.
 - A search finds exactly the listed words that start with its letters and signs, shortest first. A sign in a search means the lean that it was written for.
@@ -115,12 +117,14 @@ These are only tested:
 - That the word list is in alphabetical order, on which the order within a row rests. The rows are also compared with a slow model.
 - The list on the page: the wording of outcomes and what a screen reader is given, opening rows by pointer and keyboard, the counts, sixty rows at a time, and the sentence for a used word. Its outcomes are read back after Take back, a change of playground and a reload, and compared with what then happens.
 - That searching, opening a row and Her signs leave her ride as it was, and that the list holds still while she performs.
-- That a tap on Her signs leaves the field without the focus. It hasn't been tried on a real phone, nor the list with a real screen reader.
+- The Remove buttons: that each removes its own word and saves that at once, keeps what's typed and every score, and moves the focus as described. So are the wording of a refusal, that the prize and the tune follow a removal, and removing a word from a ride of over 2,000.
+- That a twelve-letter word and its button fit a window 320 wide, and that no search button is alone on its line, at seven widths.
+- That a tap on Her signs or on Remove leaves the field without the focus. It hasn't been tried on a real phone, nor the list with a real screen reader.
 - That the list keeps up with typing, even after 2,000 words, and that its rows fit a small phone and large text.
 - That there are signs: in every playground, from rest and after every first word, and along random rides wherever either lean keeps her within 90°.
 - That the signs stop as soon as she could step off.
 - That the prize comes away within a degree of the branch, on each playground's solution.
-- The page itself: that the game's clock keeps real time, its controls, every playground's goals, and that the ride on show belongs to the chosen playground. A random player's rides and scores in two playgrounds are compared with a plain model. That covers taking back, changing playground, reloading partway through a word, which playground opens, and saving a score only once she has stepped off.
+- The page itself: that the game's clock keeps real time, its controls, every playground's goals, and that the ride on show belongs to the chosen playground. A random player's rides and scores in two playgrounds are compared with a plain model. That covers taking back, removing, changing playground, reloading partway through a word, which playground opens, and saving a score only once she has stepped off.
 - Writing rides to the browser and reading them back, including with two windows, damaged rides and full storage.
 - That a ride of over 2,000 words comes back whole, and that no notes pile up before the first key press.
 - That Space does what Enter does to a typed word, wherever the caret is.
@@ -145,6 +149,7 @@ The page uses Stet's look, icons, tabs, dialog and toasts. It leaves these parts
 - **The combobox's ready-made view.** Its list either floats over the page, or stays open with an option already chosen, so that Enter could queue a word that wasn't typed. The finder uses the combobox's `choices` for its keys, under a list of its own.
 - **extra/tree_view and extra/data_table, for the rows.** Each has its own focus and keys, and the tree takes typed letters. Here the focus stays in the field, whose arrow keys go through the words.
 - **storage's slots and records, for unfinished rides.** One slot would let damage to a ride cost the others, and records aren't there until a moment after the page opens. So each ride has its own key in `Storage`.
-- **extra/undo.** A ride is a list of words, so taking one back only shortens it.
+- **extra/undo.** A ride is a list of words, so taking one back or removing one only shortens it.
 - **extra/sortable.** She starts on a word as soon as it's queued, so the queue can't be reordered.
+- **Tooltips, for the bins.** Each is right beside the word that it removes, and Help explains them.
 - **Shortcuts.** Every letter key belongs to the word field.
