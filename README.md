@@ -77,38 +77,60 @@ The signs are the first twelve beats, at most, of a way to reach the branch and 
 
 ## The rules, and how they're checked
 
-These are proved:
+### Proved
+
+The proofs are about the game's rules, and have three limits:
+
+- **They stop short of the page.** That a control does the right thing, that the screen shows the right answer, including her height, and that the browser keeps what's saved, are only tested.
+- **They take the swing's arithmetic as given:** its motion, its height, and how far it gets during a beat. That's only tested too. Overflow and indexes are checked at run time, and no playground comes near an overflow.
+- **"Too high" means that a letter would end with her height past 90°.** A word that she accepts can still take her a little past that in the middle of a beat.
+
+Letters and marks:
 
 - She leans back on A, E, I, O and U, and forward on any other letter.
 - Each letter is one beat, and each beat starts where the last one left her.
 - Every 600 ms on the game's clock finishes exactly one letter. Queueing a word doesn't move that clock.
-- The picture is given the letter that she's on, with its own lean and mark, or her last one while she waits.
 - Words with the same vowel pattern have the same effect and the same marks from the same position.
-- The letter during which she first reaches the branch is marked as helping. Any other is, exactly when it moved her height the way that she needed.
-- A ride has only listed words, and none twice. A word is accepted exactly when it's listed, unused, not too high, and the ride isn't already finished. A refused word leaves the ride as it was, and the reason is a true one.
-- Cutting a ride short keeps its earlier words just as they were, and watching it again changes none of them.
-- Removing a word takes out that word and no other, and frees it. The earlier words stay just as they were, and the later ones keep their order, with the marks and heights of the new queue. She goes back to the end of the word before it only if she was beyond that, and is never left already off the swing.
-- A removal is refused exactly when the other words don't make a ride. Then nothing changes, and the reason is a true one. Removing the last word is never refused, and leaves what taking it back would.
-- No ride finishes unless she has reached the branch, and is down to the height for stepping off. Once she has reached it, the first word that leaves her that low does finish the ride, and she steps off exactly when its last letter is over.
+- The letter during which she first reaches the branch helps. Any other helps exactly when it raises her height before the branch, or lowers it afterward.
+- The picture is given the letter that she's on, with its own lean and mark, or her last one while she waits.
 - The picture is never told that she has the prize before the beat that reaches the branch, and always is after that beat.
-- A search finds exactly the listed words that start with its letters and signs, shortest first. A sign in a search means the lean that it was written for.
-- A search of signs alone loses no word. Each listed word that starts like that, or is a near fit, is in exactly one row of the right part, and no other word is in any. A row has just the words of its own rhythm, in the list's order, and shows the first that's unused, or else the first. Opening it offers them all.
-- The rows of both parts are in the order given above.
-- A listed word has an outcome exactly while the ride is unfinished. It's "used" exactly when the word has been queued, and otherwise "too high" exactly when she'd refuse it. If she accepts it, the outcome has the height that it leaves her at, and tells truly whether she steps off, or else first reaches the branch during it.
-- Her signs are the chart's signs after the queued words, and there are none only where the chart has none.
-- What's typed is never cut down to twelve letters or fewer, and no listed word is longer than that.
+
+Queueing, removing and finishing:
+
+- A word is accepted exactly when it's listed, unused and not too high, and she doesn't yet have all her words. A refused word changes nothing, and the reason is true.
+- Taking words back leaves the earlier ones just as they were. Watching a ride again changes none of its words.
+- Removing a word takes out that word and no other, and it can be used again. The earlier words stay just as they were. The later ones keep their order, and get the marks and heights of the new queue.
+- If she had started on the removed word, she goes back to the end of the one before it. Otherwise she carries on. A removal never skips straight to her stepping off.
+- A removal is refused exactly when she couldn't perform all the other words. Then nothing changes, and the reason is true. Removing the last word is never refused, and is the same as taking it back.
+- No ride finishes unless she has reached the branch and is low enough to step off. Once she has reached it, the first word that leaves her that low finishes the ride, and she steps off as its last letter ends.
+
+Searching and the list:
+
+- A search with a letter in it finds exactly the listed words that start like that, shortest first. `<` stands for any vowel, and `>` for any consonant.
+- A search of signs alone loses no word. Each listed word that starts like that, or is a near fit, is in exactly one row, under the right heading. No other word is in any row.
+- A row has all the words of one rhythm, and opening it offers them all. It shows the first that's unused, or else the first. The rows are in the order given under "The list".
+- Each listed word has an outcome until she has all her words. It's "used" exactly when the word is in the queue, and otherwise "too high" exactly when she'd refuse it.
+- Any other outcome is what happens if that word is queued next: her height, and whether she steps off or else wins the prize.
 - The beats that are forecast for a listed word are the ones that she'd perform if she accepted it.
-- Whenever the chart gives signs, following them lets her step off within 80 beats, however many the player takes before looking again. No sign takes her past 90° at any moment of its beat, and a word whose rhythm is what's typed and then the signs is never refused as too high.
-- There are no signs after a word or rhythm that's too high. The chart says that she could step off exactly when what's typed is safe, and leaves her low enough after the branch.
-- A hint is the start of the playground's solution, and gives away at most one word that the player hasn't queued in its place.
-- Saved words count as a score exactly when they make a ride that finishes in that playground, and the score is how many there are. Recording a finished ride makes it the best unless there's one as good, and leaves the other playgrounds alone. A ride that doesn't finish isn't recorded.
-- What's kept of an unfinished ride gives back the same words, marks and heights. She's at the start of the word that she was on, or at the end if she had done them all, so no letter is skipped.
-- Any saved words come back exactly as far as the first that she'd refuse, and never with her already off the swing.
+- Typing too many letters never leaves something short enough to pass for a word. No listed word has more than twelve.
+
+Signs and hints:
+
+- Whenever the chart gives signs, following them gets her to the branch and low enough to step off within 80 beats. Following some of them doesn't change the rest. It isn't proved that there are signs, or that any listed words spell them, and she only steps off at the end of a word.
+- No sign takes her past 90°, even in the middle of its beat. A word whose rhythm is what's typed and then the signs is never refused as too high.
+- There are no signs after a word or rhythm that's too high. The chart tells a screen reader that she could step off exactly when what's typed isn't too high, and leaves her low enough after the branch.
+- The **Her signs** button gives exactly the chart's signs after the queued words.
+- A hint is the start of the playground's stored solution, and only its last word can be new to the player. That the solution works is only tested.
+
+Scores and saved rides:
+
+- Saved words count as a score exactly when they finish that playground, and the score is how many there are.
+- Recording a finished ride keeps the better of its score and the old one, and leaves the other playgrounds alone. A ride that doesn't finish isn't recorded.
 - Par or better is three stars, up to two over is two, and any more is one.
+- An unfinished ride comes back with the same words, marks and heights. She's at the start of the word that she was on, or at the end if she had done them all, so no letter is skipped.
+- Any saved words come back exactly as far as the first that she'd refuse, and never with her already off the swing.
 
-The proofs take the swing's arithmetic as given: its motion, its height, and how far it gets during a beat. They say nothing of numbers large enough to overflow, which are far beyond any playground's. Overflow and indexes are checked at run time. The proofs also stop at the rules' functions, so which of those a control calls, and what's drawn from the answers, is only tested.
-
-These are only tested:
+### Only tested
 
 - The swing's arithmetic agrees with a separate, step-by-step simulation of Newton's law.
 - Every playground can be finished in par with its twelve ideas, and all but the first can be finished under par with other words. Par isn't the least possible.
