@@ -1,4 +1,4 @@
-import test_tabs { BrowserTab, css, open_blank_tab }
+import test_tabs { BrowserTab, css, open_blank_tab, role }
 import ./helpers {
   choose, enter, height, marks, open_game, queued_words, stars_shown, title, wait_beats,
 }
@@ -125,4 +125,85 @@ test "a ride whose score couldn't be saved comes back, and scores then" {
   expect queued_words(tab) == ["BANANA", "OPERA"] and stars_shown(tab)[0] == "☆☆☆"
   wait_beats(6)
   expect stars_shown(tab)[0] == "★★★"
+}
+
+const school_par = "fantastic spaghetti important"
+
+// Queues the words, and waits until she has stepped off.
+fn win(tab: BrowserTab, words: Str) {
+  tab.set_frame_rate(2)
+  tab.paste("Next word", "{words} ")
+  wait_beats(words.replace(" ", "").size + 2)
+  expect tab.count(css(".result")) == 1
+}
+
+fn is_warning_of_score(tab: BrowserTab) -> Bool { tab.screen().contains("couldn't be saved") }
+
+fn dismiss_warnings(tab: BrowserTab) {
+  while tab.count(role(:button, "Dismiss")) > 0 {
+    is_toast = tab.count(css("[data-kind]")) > 0
+    tab.press_in(
+      if is_toast { css("[data-kind]:last-child [aria-label=Dismiss]") } else { "Dismiss" },
+      "enter",
+    )
+  }
+}
+
+// The first window's Back Garden score can't be saved. Then there's room, and that ride comes back
+// in a second window, where it scores.
+fn fail_and_score_elsewhere() -> (BrowserTab, BrowserTab) {
+  one = open_game()
+  one.paste("Next word", "banana animal ")
+  one.set_storage_full(true)
+  wait_beats(13)
+  expect is_warning_of_score(one)
+  dismiss_warnings(one)
+  one.set_storage_full(false)
+  other = open_game()
+  wait_beats(13)
+  expect stars_shown(other)[0] == "★★★"
+  (one, other)
+}
+
+test "a win is saved after a score that wasn't, though another window has saved since" {
+  (one, other) = fail_and_score_elsewhere()
+  other.close()
+  one.click("Next playground")
+  win(one, school_par)
+  expect not is_warning_of_score(one)
+  one.click("Try again")
+  one.reload()
+  expect stars_shown(one)[..2] == ["★★★", "★★★"]
+}
+
+test "a window that couldn't save a score still shows, and keeps, another window's better one" {
+  (one, other) = fail_and_score_elsewhere()
+  other.click("Next playground")
+  win(other, school_par)
+  other.close()
+  one.click("Next playground")
+  win(one, "banana {school_par}")
+  expect one.texts(css(".result h3")) == ["1 over par"] and one.texts(css(".result dd"))[1] == "3"
+  expect stars_shown(one)[1] == "★★★"
+  one.click("Try again")
+  one.reload()
+  expect stars_shown(one)[..2] == ["★★★", "★★★"]
+}
+
+test "each win that can't be saved gets a warning, and the next that can be saves them all" {
+  tab = open_game()
+  tab.set_storage_full(true)
+  win(tab, "banana animal")
+  expect is_warning_of_score(tab)
+  dismiss_warnings(tab)
+  tab.click("Next playground")
+  expect not is_warning_of_score(tab)
+  win(tab, school_par)
+  expect is_warning_of_score(tab)
+  tab.set_storage_full(false)
+  tab.click("Try again")
+  win(tab, "banana {school_par}")
+  expect not is_warning_of_score(tab)
+  tab.reload()
+  expect stars_shown(tab)[..2] == ["★★★", "★★★"]
 }
