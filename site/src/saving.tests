@@ -1,7 +1,9 @@
+import random
 import test_tabs { BrowserTab, css, open_blank_tab, role }
 import ./helpers {
   choose, enter, height, marks, open_game, queued_words, stars_shown, title, wait_beats,
 }
+import ./progress { Progress, stars }
 
 with test_tabs
 
@@ -206,4 +208,95 @@ test "each win that can't be saved gets a warning, and the next that can be save
   expect not is_warning_of_score(tab)
   tab.reload()
   expect stars_shown(tab)[..2] == ["★★★", "★★★"]
+}
+
+// Rides that earn three stars, two and one, in the first two playgrounds.
+const winners: List<List<Text>> = [
+  ["banana opera", "cat emu opera", "moon noon cat emu opera"],
+  ["chimpanzee aquarium", "banana {school_par}", "banana tomato potato {school_par}"],
+]
+
+// The stars that a new window would show in those playgrounds.
+fn saved_stars(tab: BrowserTab) -> List<Int> {
+  best = json.decode<Progress>(tab.stored(:local, "pumping-the-swing") else "\{}")
+  Place.all[..2].map(place => {
+    best.fewest(place).map(fewest => stars(fewest, playgrounds.at(place).par())) else 0
+  })
+}
+
+fn most_stars(one: [Int], other: [Int]) -> List<Int> {
+  List.filled_by(2, at => max(one[at], other[at]))
+}
+
+// This drops a ride that has come back, so that the only wins are the test's.
+fn clear_ride(tab: BrowserTab) {
+  if not tab.is_disabled("Start over") { tab.click("Start over") }
+  dismiss_warnings(tab)
+}
+
+test "whatever two windows win and whenever storage is full, stars are saved or warned of" {
+  set_time_limit(120s)
+  var dice = random.new(each(1, 2, 3))
+  tabs = [open_game(), open_game()]
+
+  // The most stars that each window has won since it was loaded, and that any has.
+  var won: List<List<Int>> = [[0, 0], [0, 0]], ever: List<Int> = [0, 0]
+  for round in 0..12 {
+    (window, place, is_full) = (dice.below(2), dice.below(2), dice.below(2) == 0)
+    tab = tabs[window]
+    before = saved_stars(tab)
+    for other in tabs { other.set_storage_full(is_full) }
+    if dice.below(6) == 0 {
+      tab.reload()
+      won[window] = [0, 0]
+    }
+
+    // The rides tend to get better, so that most are worth saving.
+    earned = 1 + dice.below(1 + round / 4)
+    choose(tab, playgrounds.at(Place.all[place]).title)
+    clear_ride(tab)
+    win(tab, winners[place][3 - earned])
+    won[window][place] = max(won[window][place], earned)
+    ever = most_stars(ever, won[window])
+
+    saved = saved_stars(tab)
+    is_all_saved = most_stars(saved, won[window]) == saved
+    expect is_full or is_all_saved
+    expect is_warning_of_score(tab) == not is_all_saved
+    expect most_stars(saved, before) == saved and most_stars(saved, ever) == ever
+    for at, other in tabs {
+      expect stars_shown(other)[..2].map(shown => shown.replace("☆", "").char_count())
+        == most_stars(saved, won[at])
+    }
+  }
+}
+
+// A browser has no lock on its storage, so a window can save over what it hasn't yet heard of.
+test "no score is lost when two windows save without having heard of each other's" {
+  tab = open_game()
+  is_theirs_first = each(true, false)
+  theirs = `{"best":{"garden":["CAT","EMU","OPERA"],"school":["CHIMPANZEE","AQUARIUM"]}}`
+  if is_theirs_first {
+    tab.store(:local, "pumping-the-swing", theirs, is_heard: false)
+  }
+
+  win(tab, "banana opera")
+  if not is_theirs_first { tab.store(:local, "pumping-the-swing", theirs) }
+  expect saved_stars(tab) == [3, 3] and stars_shown(tab)[..2] == ["★★★", "★★★"]
+}
+
+test "scores that are cleared while the page is open stay cleared" {
+  tab = open_game()
+  win(tab, "banana opera")
+  tab.store(:local, "pumping-the-swing", none)
+  expect stars_shown(tab)[0] == "☆☆☆" and tab.stored(:local, "pumping-the-swing") is none
+}
+
+test "scores that can't be read are set aside when a win replaces them" {
+  tab = open_blank_tab()
+  tab.store(:local, "pumping-the-swing", `{"best":{"scho`)
+  tab.visit("/")
+  win(tab, "banana opera")
+  expect saved_stars(tab) == [3, 0]
+  expect tab.stored(:local, "pumping-the-swing.unread") == `{"best":{"scho`
 }
