@@ -67,7 +67,10 @@ What should removing a word do when she couldn't perform the later words without
 - The page opens at the playground that was last on show, if that has words waiting. Otherwise it opens at the first that has no score, or the Back Garden if they all have one. A window that's reloaded goes by the playground that it last chose or played, and a new one by the last in any window.
 - A saved ride comes back as far as the first word that she'd refuse. One that can't be read is dropped, and costs no score and no other ride.
 - Windows that play different playgrounds keep each other's words. In the same playground, the later change of words wins, and performing or stepping off doesn't undo it. A window doesn't see another's changes to a playground that it has already shown until it's reloaded.
-- If the browser won't save her words, the page says so once, and the game goes on. If it won't save a score, the ride comes back, so that it can score then.
+- If the browser won't save her words, the page says so once, and the game goes on.
+- Whenever the browser has room, a win is saved as she steps off, along with any that this window couldn't save earlier. Those are also saved when another window saves a score.
+- Each playground keeps the best score from any window, and every window shows those stars. If two windows save at the same instant and one's win is overwritten, that window saves it again, so long as it's still open.
+- Every win that can't be saved gets a warning, which stays until it's dismissed or the score is saved. The window still shows the stars. If the ride's words were saved, it comes back after a reload, so that it can score then. A win that's no better than the saved score needs no saving.
 
 ## The signs under the chart
 
@@ -126,6 +129,7 @@ Scores and saved rides:
 
 - Saved words count as a score exactly when they finish that playground, and the score is how many there are.
 - Recording a finished ride keeps the better of its score and the old one, and leaves the other playgrounds alone. A ride that doesn't finish isn't recorded.
+- Combining this window's scores with the saved ones gives each playground the better of the two. Saving the result, and warning when that fails, are only tested.
 - Par or better is three stars, up to two over is two, and any more is one.
 - An unfinished ride comes back with the same words, marks and heights. She's at the start of the word that she was on, or at the end if she had done them all, so no letter is skipped.
 - Any saved words come back exactly as far as the first that she'd refuse, and never with her already off the swing.
@@ -148,6 +152,7 @@ Scores and saved rides:
 - That the prize comes away within a degree of the branch, on each playground's solution.
 - The page itself: that the game's clock keeps real time, its controls, every playground's goals, and that the ride on show belongs to the chosen playground. A random player's rides and scores in two playgrounds are compared with a plain model. That covers taking back, removing, changing playground, reloading partway through a word, which playground opens, and saving a score only once she has stepped off.
 - Writing rides to the browser and reading them back, including with two windows, damaged rides and full storage.
+- That stars are saved or warned of, and that no saved score gets worse, while two windows win, reload and run out of storage at random.
 - That a ride of over 2,000 words comes back whole, and that no notes pile up before the first key press.
 - That Space does what Enter does to a typed word, wherever the caret is.
 - That the first screen has room for its parts, with the browser's text at 16 to 40 pixels, in six sizes of window.
@@ -162,7 +167,7 @@ It's all in site/src.
 | Part | Files |
 |-|-|
 | The rules, which have no vars or views | rhythm, swing, course, ride, performance, bookmark, words, rows, playgrounds, forecast, outcome, progress, tune |
-| The state | game, saving |
+| The state | game, saving, scorebook |
 | The views | app, finder, queue, goals, scores, help, sound |
 | The canvases | scene and chart, drawn with acting, rig, girl, backdrop, trees, prizes, themes, ink and geometry |
 
@@ -171,6 +176,7 @@ The page uses Stet's look, icons, tabs, dialog and toasts. It leaves these parts
 - **The combobox's ready-made view.** Its list either floats over the page, or stays open with an option already chosen, so that Enter could queue a word that wasn't typed. The finder uses the combobox's `choices` for its keys, under a list of its own.
 - **extra/tree_view and extra/data_table, for the rows.** Each has its own focus and keys, and the tree takes typed letters. Here the focus stays in the field, whose arrow keys go through the words.
 - **storage's slots and records, for unfinished rides.** One slot would let damage to a ride cost the others, and records aren't there until a moment after the page opens. So each ride has its own key in `Storage`.
+- **A slot's own saving, for scores.** After one failure it warns no more, and it stops saving if another window then saves. So scores are read through a slot, and written to `Storage`.
 - **extra/undo.** A ride is a list of words, so taking one back or removing one only shortens it.
 - **extra/sortable.** She starts on a word as soon as it's queued, so the queue can't be reordered.
 - **Tooltips, for the bins.** Each is right beside the word that it removes, and Help explains them.

@@ -1,20 +1,14 @@
 // The state of the game, and everything that the player can do to it.
-import storage
 import widgets/toasts
 import ./course { Position, start }
 import ./forecast { Guidance }
 import ./performance { Performance, beat_ms }
 import ./playgrounds { Place }
-import ./progress { Progress }
 import ./ride { Obstacle, Refusal, highest }
 import ./saving
+import ./scorebook
 import ./swing { degrees }
 import ./words
-
-live saved = storage.slot("pumping-the-swing", Progress {})
-
-// The fewest words that other playground has been finished with, in the playgrounds' order.
-pub live scores = Place.all.map(other => @saved.value.fewest(other))
 
 pub var place = opening_place()
 pub var show = saving.load_ride(@place)
@@ -82,14 +76,8 @@ task keep_time {
 }
 
 fn finish_word() {
-  if @show.has_stepped_off() {
-    (here, queued) = (@place, @current.words())
-    @saved.change(it => it.record(here, queued))
-
-    // A ride whose score couldn't be saved is kept, so that it can score after a reload.
-    if @saved.has_failed { return }
-  }
-
+  // A ride whose score couldn't be saved is kept, so that it can score after a reload.
+  if @show.has_stepped_off() and not scorebook.record(@place, @current.words()) { return }
   saving.save_progress(@place, @show)
 }
 
@@ -100,7 +88,7 @@ fn opening_place() -> Place {
     return last
   }
 
-  Place.all.first_where(other => @scores[Int(other)] is none) else Place.garden
+  Place.all.first_where(other => scorebook.scores[Int(other)] is none) else Place.garden
 }
 
 pub fn go_to(next: Place) {

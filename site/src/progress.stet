@@ -42,6 +42,30 @@ pub fn Progress.record(edit self, place: Place, words: List<Text>) {
   @best[place.name] = words
 }
 
+pub fn Progress.merged(self, other: Progress) -> Progress {
+  // Each playground has the better of its two scores, or the only one that it has.
+  claim every place: Place {
+    result.fewest(place) == better(@fewest(place), other.fewest(place))
+  }
+
+  var both = self
+  for at, place in Place.all {
+    invariant every it: Place {
+      both.fewest(it)
+        == if Int(it) < at { better(@fewest(it), other.fewest(it)) } else { @fewest(it) }
+    }
+
+    if other.best.get(place.name) is some(words) { both.record(place, words) }
+  }
+
+  both
+}
+
+spec fn better(one: Int?, other: Int?) -> Int? {
+  first = one else return other
+  min(first, other else first)
+}
+
 pub fn stars(words: Int, par: Int) -> Int {
   claim 1 <= result <= 3
   claim (result == 3) == (words <= par) and (result == 1) == (words - par > 2)

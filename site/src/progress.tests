@@ -17,3 +17,13 @@ test "a saved ride that doesn't finish is no score, and doesn't block a real one
 }
 
 expect [3, 4, 5, 6, 7].map(words => stars(words, 4)) == [3, 3, 2, 2, 1]
+
+test "merged scores have each playground's better ride, of those that finish" {
+  one = json.decode<Progress>(`{"best": {"garden": ["BANANA", "OPERA"], "school": ["ZZZ"]}}`)
+  other = json.decode<Progress>(
+    `{"best": {"garden": ["CAT", "EMU", "OPERA"], "school": ["CHIMPANZEE", "AQUARIUM"]}}`
+  )
+  for both in [one.merged(other), other.merged(one)] {
+    expect Place.all[..3].map(place => both.fewest(place)) == [some(2), some(2), none]
+  }
+}

@@ -1,5 +1,5 @@
 import random
-import test_tabs { BrowserTab, css, open_blank_tab, role }
+import test_tabs { BrowserTab, css, open_blank_tab, role, wait }
 import ./helpers {
   choose, enter, height, marks, open_game, queued_words, stars_shown, title, wait_beats,
 }
@@ -290,6 +290,26 @@ test "scores that are cleared while the page is open stay cleared" {
   win(tab, "banana opera")
   tab.store(:local, "pumping-the-swing", none)
   expect stars_shown(tab)[0] == "☆☆☆" and tab.stored(:local, "pumping-the-swing") is none
+}
+
+test "a win is saved though the scores were cleared without this window's hearing of it" {
+  tab = open_game()
+  win(tab, "banana opera")
+  tab.store(:local, "pumping-the-swing", none, is_heard: false)
+  tab.click("Next playground")
+  win(tab, "chimpanzee aquarium")
+  expect saved_stars(tab) == [0, 3] and stars_shown(tab)[..2] == ["☆☆☆", "★★★"]
+}
+
+test "the warning stays for as long as the score is unsaved" {
+  tab = open_game()
+  tab.set_storage_full(true)
+  win(tab, "banana opera")
+  wait(30s)
+  expect is_warning_of_score(tab)
+  tab.set_storage_full(false)
+  win(open_game(), "cat emu opera")
+  expect saved_stars(tab) == [3, 0] and not is_warning_of_score(tab)
 }
 
 test "scores that can't be read are set aside when a win replaces them" {

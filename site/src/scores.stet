@@ -6,6 +6,7 @@ import ./finder
 import ./game
 import ./playgrounds { Place }
 import ./progress { stars }
+import ./scorebook
 
 pub view PlaygroundTabs() {
   // On a phone, the row is wider than the screen.
@@ -30,7 +31,7 @@ pub view PlaygroundTabs() {
 
 view TabLabel(place: Place) {
   live playground = playgrounds.at(place)
-  live earned = game.scores[Int(place)].map(fewest => stars(fewest, @playground.par())) else 0
+  live earned = scorebook.scores[Int(place)].map(fewest => stars(fewest, @playground.par())) else 0
 
   <span id={if place == game.place { "chosen-playground" } else { none }}>
     {@playground.title}
@@ -59,7 +60,7 @@ pub view Result() {
     <p>"She got the {game.playground.prize} and stepped off in {@count.with_noun("word")}."</p>
     <dl>
       <div><dt>"Par"</dt><dd>{@par}</dd></div>
-      <div><dt>"Your best"</dt><dd>{game.scores[Int(game.place)] else @count}</dd></div>
+      <div><dt>"Your best"</dt><dd>{scorebook.scores[Int(game.place)] else @count}</dd></div>
       <div><dt>"Letters helped"</dt><dd>"{@helping} of {game.beats.size}"</dd></div>
     </dl>
     if game.place.next() is some(next) {
