@@ -483,3 +483,19 @@ test "a row's word that's shown as too high is refused for that" {
   expect notice(tab) == "{word} would take her past 90°, and the ropes would go slack."
   expect queued_words(tab) == ["BANANA", "TOMATO"] and tab.value("Next word") == "><><><"
 }
+
+test "Escape or the pointer lets go of the word that the arrows are on" {
+  tab = search_in("Back Garden", "cat")
+  for _ in 0..2 { tab.press_in("Next word", "down") }
+  expect on_arrows(tab) == ["CATCH"] and sentence(tab) == "4 of 5 would help. Ends at 18°."
+  if each(true, false) { tab.press("escape") } else { tab.hover(option("CAT")) }
+  expect on_arrows(tab).is_empty() and tab.attribute("Next word", "aria-activedescendant") is none
+  expect tab.value("Next word") == "CAT" and sentence(tab) == "3 of 3 would help. Ends at 18°."
+  if each(false, true) {
+    tab.press("down")
+    expect on_arrows(tab) == ["CAT"]
+  }
+
+  tab.press("enter")
+  expect queued_words(tab) == ["CAT"]
+}
