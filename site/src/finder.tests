@@ -4,6 +4,8 @@ import ./helpers {
   choose, enter, height, listed, notice, open_game, option, outcomes, queued, queued_words,
   search_in, wait_beats,
 }
+import ./playgrounds
+import ./ride
 
 with test_tabs
 
@@ -498,4 +500,63 @@ test "Escape or the pointer lets go of the word that the arrows are on" {
 
   tab.press("enter")
   expect queued_words(tab) == ["CAT"]
+}
+
+// What the player has last picked out, each way. No words are queued between steps.
+data Aim { typed: Text = "BE", arrowed: Text? = none, pointed: Text? = none }
+
+// The word at a height in the list's box, going by where the rows are laid out.
+fn word_at(tab: BrowserTab, y: F64) -> Text? {
+  spot = tab.bounding_box(css(".words")).y + y
+  boxes = tab.bounding_boxes(css("[role=option]"))
+  boxes.find_where(box => box.y <= spot < box.y + box.height).map(at => listed(tab)[at])
+}
+
+fn Aim.take_step(edit self, tab: BrowserTab, edit dice: random.Rng) {
+  match dice.below(10) {
+    0..=3 => {
+      key = ["down", "down", "up"][dice.below(3)]
+      tab.press(key)
+      expect on_arrows(tab).size == 1
+      if key == "down" and @arrowed is none { expect on_arrows(tab) == listed(tab)[..1] }
+      self = Aim { typed: @typed, arrowed: on_arrows(tab)[0] }
+    }
+    4 => {
+      tab.press("escape")
+      @arrowed = none
+    }
+    5..=6 => {
+      y = F64(20 + dice.below(200))
+      word = word_at(tab, y) else return
+      tab.point_at(css(".words"), F64(20 + dice.below(200)), y)
+      self = Aim { typed: @typed, pointed: word }
+    }
+    7 => {
+      tab.hover(css("h1"))
+      @pointed = none
+    }
+    8 => {
+      tab.press(if @typed == "BE" { "e" } else { "backspace" })
+      self = Aim { typed: if @typed == "BE" { "BEE" } else { "BE" } }
+    }
+    else => {
+      tab.press("enter")
+      expect queued_words(tab) == [@arrowed else @typed]
+      for key in ["backspace", "b", "e"] { tab.press(key) }
+      self = Aim {}
+    }
+  }
+}
+
+test "whatever the keys and the pointer do, the outline, the forecast and Enter agree" {
+  set_time_limit(120s)
+  tab = search_in("School Yard", "be")
+  rest = ride.ride_of(playgrounds.at(:school).course, []) else panic("no words are refused")
+  var dice = random.new(each(1, 2)), aim = Aim {}
+  for _ in 0..80 {
+    aim.take_step(tab, edit dice)
+    expect tab.value("Next word") == aim.typed and on_arrows(tab).first() == aim.arrowed
+    expect sentence(tab)
+      == forecast.describe(rest, aim.arrowed else aim.pointed else aim.typed, "kite")
+  }
 }
