@@ -56,6 +56,7 @@ What should removing a word do when she couldn't perform the later words without
 - Remaining ties go alphabetically by the word on show. Nothing is ordered by outcome.
 - Each part says how many rows it has. Sixty are shown at a time, in all, and an open row counts as one.
 - Any number of rows can be open. When the search or her words change, they close, and the list goes back to its top.
+- **Enter** in the field queues what's typed, unless the arrows are on a word, and then the forecast is that word's. Escape lets go of that word, and so does moving the pointer onto any word. The outline goes, the field keeps its text, and Down starts again from the top.
 - **Her signs** replaces what's in the field with the signs that come straight after the queued words, whatever is typed or tried out. It's disabled when there are none. It doesn't bring up a phone's keyboard.
 - The four search buttons are on one line where they fit, and otherwise two and two.
 

@@ -45,7 +45,7 @@ pub view Finder() {
   task try_out {
     restart on @hovered, @active
 
-    game.try_out(@hovered else @active)
+    game.try_out(@active else @hovered)
   }
 
   task begin_again {
@@ -56,6 +56,12 @@ pub view Finder() {
     @opened = []
     @list.close()
     Window.scroll("words", 0, 0)
+  }
+
+  // The arrows let go, so that Enter can't queue one word while the forecast is for another.
+  fn point_at(word: Text?) {
+    @hovered = word
+    @list.close()
   }
 
   fn toggle(row: Row) {
@@ -89,6 +95,7 @@ pub view Finder() {
 
   fn press(key: KeyEvent) {
     if key.key is "ArrowDown" | "ArrowUp" { @hovered = none }
+    if key.key == "Escape" { @list.close() }
     if toggle_by_key(key) or @list.press(key) { return }
     if key.key == "Backspace" and game.search.is_empty() and not key.repeat { game.take_back() }
   }
@@ -139,7 +146,7 @@ pub view Finder() {
               id={@offered.find(word).map(index => @list.option_id(index))}
               aria-selected={@active == word}
               tabindex={if at > 0 { 0 } else { none }}
-              on.pointermove={if not event.touch { @hovered = word }}
+              on.pointermove={if not event.touch { point_at(word) }}
               on.focus={@hovered = word}
               on.blur={@hovered = none}
             />

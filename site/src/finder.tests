@@ -434,10 +434,17 @@ test "another word that's tried out has its forecast, and so has one that's take
 
 test "closing a row by the keys tries out its word, wherever the pointer was left" {
   tab = search_in("School Yard", ">><")
+  tab.hover(option("GNU"))
+  for key in ["down", "down", "down", "right", "down", "left"] { tab.press_in("Next word", key) }
+  expect forecast_shown(tab).ends_with("Ends at 25°.")
+}
+
+test "Left has no row to close once the pointer has moved onto a word" {
+  tab = search_in("School Yard", ">><")
   for key in ["down", "down", "down", "right"] { tab.press_in("Next word", key) }
   tab.hover(option("GNU"))
   tab.press("left")
-  expect forecast_shown(tab).ends_with("Ends at 25°.")
+  expect listed(tab)[3] == "GRANDMOTHER" and forecast_shown(tab).ends_with("Ends at 13.9°.")
 }
 
 // Looks for a word by Her signs or at random, and opens a row. None of that may change her ride.
@@ -515,11 +522,13 @@ fn word_at(tab: BrowserTab, y: F64) -> Text? {
 fn Aim.take_step(edit self, tab: BrowserTab, edit dice: random.Rng) {
   match dice.below(10) {
     0..=3 => {
-      key = ["down", "down", "up"][dice.below(3)]
+      // The arrows go round the words, by way of the field.
+      var ring = listed(tab).map(word => some(word))
+      ring.push(none)
+      at = ring.find(@arrowed) else panic("the arrows' word isn't listed")
+      (key, step) = if dice.below(3) == 0 { ("up", -1) } else { ("down", 1) }
       tab.press(key)
-      expect on_arrows(tab).size == 1
-      if key == "down" and @arrowed is none { expect on_arrows(tab) == listed(tab)[..1] }
-      self = Aim { typed: @typed, arrowed: on_arrows(tab)[0] }
+      self = Aim { typed: @typed, arrowed: ring[(at + step).floor_mod(ring.size)] }
     }
     4 => {
       tab.press("escape")
