@@ -1,5 +1,5 @@
 import random
-import test_tabs { BrowserTab, css, open_blank_tab, role }
+import test_tabs { BrowserTab, css, open_blank_tab, role, wait }
 import ./helpers {
   choose, enter, height, listed, notice, open_game, option, outcomes, queued, queued_words,
   search_in, wait_beats,
@@ -507,6 +507,30 @@ test "Escape or the pointer lets go of the word that the arrows are on" {
 
   tab.press("enter")
   expect queued_words(tab) == ["CAT"]
+}
+
+test "the forecast is for the word that the wheel brings under the pointer" {
+  tab = open_game()
+  tab.hover(option("BANANA"))
+  expect sentence(tab) == "6 of 6 would help. Reaches the apple. Ends at 36°."
+  row_height = tab.bounding_box(option("MOON")).y - tab.bounding_box(option("BANANA")).y
+  tab.scroll_by(option("BANANA"), 0.0, row_height)
+  expect sentence(tab) == "2 of 4 would help. Ends at 0°."
+  chart = tab.name_of(css("#chart"))
+  tab.pointer_down()
+  tab.pointer_up()
+  expect queued_words(tab) == ["MOON"] and tab.name_of(css("#chart")) == chart
+}
+
+test "the forecast stays with the arrows when they scroll the list under the pointer" {
+  tab = search_in("Back Garden", "b")
+  tab.hover(option("BE"))
+  if each(false, true) { tab.scroll_by(option("BE"), 0.0, 60.0) }
+  for _ in 0..20 { tab.press("down") }
+  wait(500ms)
+  expect on_arrows(tab) == ["BUT"] and sentence(tab) == "3 of 3 would help. Ends at 18°."
+  tab.press("enter")
+  expect queued_words(tab) == ["BUT"]
 }
 
 // What the player has last picked out, each way. No words are queued between steps.
