@@ -522,6 +522,15 @@ test "the forecast is for the word that the wheel brings under the pointer" {
   expect queued_words(tab) == ["MOON"] and tab.name_of(css("#chart")) == chart
 }
 
+test "the forecast also follows when the wheel scrolls the whole page under the pointer" {
+  tab = search_in("Back Garden", "pump")
+  tab.resize(600, 700)
+  tab.hover(option("PUMP"))
+  row_height = tab.bounding_box(option("PUMPING")).y - tab.bounding_box(option("PUMP")).y
+  tab.scroll_by(option("PUMP"), 0.0, 2.0 * row_height)
+  expect sentence(tab) == "6 of 7 would help. Ends at 30°."
+}
+
 test "the forecast stays with the arrows when they scroll the list under the pointer" {
   tab = search_in("Back Garden", "b")
   tab.hover(option("BE"))
@@ -536,15 +545,8 @@ test "the forecast stays with the arrows when they scroll the list under the poi
 // What the player has last picked out, each way. No words are queued between steps.
 data Aim { typed: Text = "BE", arrowed: Text? = none, pointed: Text? = none }
 
-// The word at a height in the list's box, going by where the rows are laid out.
-fn word_at(tab: BrowserTab, y: F64) -> Text? {
-  spot = tab.bounding_box(css(".words")).y + y
-  boxes = tab.bounding_boxes(css("[role=option]"))
-  boxes.find_where(box => box.y <= spot < box.y + box.height).map(at => listed(tab)[at])
-}
-
 fn Aim.take_step(edit self, tab: BrowserTab, edit dice: random.Rng) {
-  match dice.below(10) {
+  match dice.below(13) {
     0..=3 => {
       // The arrows go round the words, by way of the field.
       var ring = listed(tab).map(word => some(word))
@@ -559,10 +561,11 @@ fn Aim.take_step(edit self, tab: BrowserTab, edit dice: random.Rng) {
       @arrowed = none
     }
     5..=6 => {
-      y = F64(20 + dice.below(200))
-      word = word_at(tab, y) else return
-      tab.point_at(css(".words"), F64(20 + dice.below(200)), y)
-      self = Aim { typed: @typed, pointed: word }
+      (list, rows) = (tab.bounding_box(css(".words")), tab.bounding_boxes(css("[role=option]")))
+      top = rows.count(row => row.y < list.y)
+      at = top + dice.below(min(5, rows.size - top))
+      tab.point_at(css(".words"), F64(20 + dice.below(200)), rows[at].y + 10.0 - list.y)
+      self = Aim { typed: @typed, pointed: listed(tab)[at] }
     }
     7 => {
       tab.hover(css("h1"))
@@ -571,6 +574,15 @@ fn Aim.take_step(edit self, tab: BrowserTab, edit dice: random.Rng) {
     8 => {
       tab.press(if @typed == "BE" { "e" } else { "backspace" })
       self = Aim { typed: if @typed == "BE" { "BEE" } else { "BE" } }
+    }
+    9..=11 => if @typed == "BE" {
+      // The wheel turns in the middle of the list, and brings a word there, or the gap above it.
+      (list, rows) = (tab.bounding_box(css(".words")), tab.bounding_boxes(css("[role=option]")))
+      (at, is_on_word) = (8 + dice.below(rows.size - 16), dice.below(3) > 0)
+      distance = rows[at].y + (if is_on_word { 10.0 } else { -1.5 }) - list.y - list.height / 2.0
+      if distance.abs() < 1.0 { return }
+      tab.scroll_by(css(".words"), 0.0, distance.round())
+      self = Aim { typed: @typed, pointed: if is_on_word { listed(tab)[at] } else { none } }
     }
     else => {
       tab.press("enter")
@@ -581,7 +593,7 @@ fn Aim.take_step(edit self, tab: BrowserTab, edit dice: random.Rng) {
   }
 }
 
-test "whatever the keys and the pointer do, the outline, the forecast and Enter agree" {
+test "whatever keys, pointer and wheel do, the outline, the forecast and Enter agree" {
   set_time_limit(120s)
   tab = search_in("School Yard", "be")
   rest = ride.ride_of(playgrounds.at(:school).course, []) else panic("no words are refused")
