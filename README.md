@@ -57,6 +57,7 @@ What should removing a word do when she couldn't perform the later words without
 - Each part says how many rows it has. Sixty are shown at a time, in all, and an open row counts as one.
 - Any number of rows can be open. When the search or her words change, they close, and the list goes back to its top.
 - **Enter** in the field queues what's typed, unless the arrows are on a word, and then the forecast is that word's. Escape lets go of that word, and so does moving the pointer onto any word. The outline goes, the field keeps its text, and Down starts again from the top.
+- **Scrolling** the list by wheel or trackpad counts as moving the pointer. The arrows let go, and the forecast is for the word that's now under the pointer, or for the field if there's none. When typing or the arrows shift the list under a resting pointer, the forecast stays with what was typed or arrowed to.
 - **Her signs** replaces what's in the field with the signs that come straight after the queued words, whatever is typed or tried out. It's disabled when there are none. It doesn't bring up a phone's keyboard.
 - The four search buttons are on one line where they fit, and otherwise two and two.
 
@@ -143,6 +144,7 @@ Scores and saved rides:
 - Which letters and signs are kept of what's typed, that more than twelve get no forecast and no signs, and the sentence that describes a forecast.
 - That the word list is in alphabetical order, on which the order within a row rests. The rows are also compared with a slow model.
 - The list on the page: the wording of outcomes and what a screen reader is given, opening rows by pointer and keyboard, the counts, sixty rows at a time, and the sentence for a used word. Its outcomes are read back after Take back, a change of playground and a reload, and compared with what then happens.
+- That the outline, the forecast and Enter agree, while a random player types, arrows, points, presses Escape and turns the wheel. It hasn't been tried on a real trackpad.
 - That searching, opening a row and Her signs leave her ride as it was, and that the list holds still while she performs.
 - The Remove buttons: that each removes its own word and saves that at once, keeps what's typed and every score, and moves the focus as described. So are the wording of a refusal, that the prize and the tune follow a removal, and removing a word from a ride of over 2,000.
 - That a twelve-letter word and its button fit a window 320 wide, and that no search button is alone on its line, at seven widths.
@@ -169,7 +171,7 @@ It's all in site/src.
 |-|-|
 | The rules, which have no vars or views | rhythm, swing, course, ride, performance, bookmark, words, rows, playgrounds, forecast, outcome, progress, tune |
 | The state | game, saving, scorebook |
-| The views | app, finder, queue, goals, scores, help, sound |
+| The views | app, finder, queue, goals, scores, help, sound, wheel |
 | The canvases | scene and chart, drawn with acting, rig, girl, backdrop, trees, prizes, themes, ink and geometry |
 
 The page uses Stet's look, icons, tabs, dialog and toasts. It leaves these parts:

@@ -1,4 +1,5 @@
 // Where the player types the next word, or finds it in the list.
+import browser
 import icons { Icon }
 import widgets/combobox
 import ./forecast
@@ -6,6 +7,7 @@ import ./game
 import ./outcome { outcome_of }
 import ./rhythm { Lean, lean_of }
 import ./rows { Row }
+import ./wheel
 import ./words
 
 const page_size = 60
@@ -42,6 +44,8 @@ pub view Finder() {
     none
   }
 
+  live scrolling = wheel.watch(on.scroll: scroll_onto(value))
+
   task try_out {
     restart on @hovered, @active
 
@@ -55,6 +59,7 @@ pub view Finder() {
     @hovered = none
     @opened = []
     @list.close()
+    @scrolling.forget()
     Window.scroll("words", 0, 0)
   }
 
@@ -62,6 +67,15 @@ pub view Finder() {
   fn point_at(word: Text?) {
     @hovered = word
     @list.close()
+  }
+
+  // Outside the list, this leaves alone a word that the arrows or Tab have got to.
+  fn scroll_onto(element: Element) {
+    if element.closest("#words") is not none {
+      point_at(element.closest("[role=option]")?.get_attribute("data-word"))
+    } else if document.query_selector("[role=option]:focus") is none {
+      @hovered = none
+    }
   }
 
   fn toggle(row: Row) {
@@ -256,6 +270,7 @@ view Option(word: Str, more: Int, ...div) {
 
   <div
     role="option"
+    data-word={word}
     aria-label={spoken(word, @caption, more)}
     aria-disabled={game.current.has_used(word)}
     on.click={game.queue(word)}
