@@ -1,0 +1,100 @@
+#!/usr/bin/env python3
+"""Checks that the built page can be read in high contrast, dark and light.
+
+A page test can't force the browser's colors, so this drives Chromium itself. It goes by pictures of
+the window, since what's behind the chart's ink is up to the browser.
+"""
+import json
+import sys
+
+from chromium import open_browser
+
+LEAST_CONTRAST = 3
+
+# Each part is a name and a box in the window. The chart's are noted as it writes them.
+HELPERS = """
+  window.waitFrames = async count => { while (count--) await new Promise(requestAnimationFrame); return true };
+  window.until = async isSo => { while (!isSo()) await waitFrames(1); return true };
+
+  let written = [];
+  const pen = CanvasRenderingContext2D.prototype, { clearRect, fillText } = pen;
+  pen.clearRect = function (...box) {
+    if (this.canvas.id == "chart") written = [];
+    clearRect.apply(this, box);
+  };
+  pen.fillText = function (text, x, y) {
+    fillText.call(this, text, x, y);
+    if (this.canvas.id != "chart") return;
+    const size = this.measureText(text), chart = this.canvas.getBoundingClientRect();
+    const [left, top] = [x - size.actualBoundingBoxLeft, y - size.actualBoundingBoxAscent];
+    const [right, bottom] = [x + size.actualBoundingBoxRight, y + size.actualBoundingBoxDescent];
+    if (left < 0 || right > chart.width) return;
+    written.push([text, new DOMRect(chart.x + left, chart.y + top, right - left, bottom - top)]);
+    if (/^[A-Z]$/.test(text)) written.push([`${text}'s mark`, new DOMRect(chart.x + x - 5, chart.y + y + 17, 10, 10)]);
+  };
+
+  window.parts = () => [
+    ...written.map(([name, box]) => [`the chart's ${name}`, box]),
+    ["the icon of Sound", document.querySelector("[aria-label=Sound] svg").getBoundingClientRect()],
+  ];
+
+  const brightness = color => [0.2126, 0.7152, 0.0722].reduce((sum, weight, at) => {
+    const share = (color >> 8 * at & 255) / 255;
+    return sum + weight * (share <= 0.04045 ? share / 12.92 : ((share + 0.055) / 1.055) ** 2.4);
+  }, 0.05);
+
+  // A part's contrast is between the commonest color in its box and the one that's least like that.
+  window.contrasts = async png => {
+    const picture = await createImageBitmap(new Blob([Uint8Array.from(atob(png), byte => byte.charCodeAt(0))]));
+    const sheet = new OffscreenCanvas(picture.width, picture.height).getContext("2d", { willReadFrequently: true });
+    sheet.drawImage(picture, 0, 0);
+    return parts().map(([name, box]) => {
+      const pixels = sheet.getImageData(...[box.x, box.y, box.width, box.height].map(size => size * devicePixelRatio));
+      const colors = [...Map.groupBy(new Uint32Array(pixels.data.buffer), color => color)];
+      const levels = colors.sort((one, other) => other[1].length - one[1].length).map(([color]) => brightness(color));
+      return [name, Math.max(...levels.map(level => Math.max(level / levels[0], levels[0] / level)))];
+    });
+  };
+"""
+
+
+def open_ride(browser, address, words):
+    """Opens the Back Garden, where she has performed these words."""
+    saved = json.dumps({"words": words, "words_done": len(words)})
+    source = f"localStorage.clear(); localStorage.setItem('pumping-the-swing-ride-garden', {json.dumps(saved)})"
+    browser.call("Page.addScriptToEvaluateOnNewDocument", source=source)
+    browser.call("Page.navigate", url=address)
+    browser.evaluate(f"until(() => document.querySelectorAll('.queue li').length == {len(words)})")
+
+
+def click(browser, selector):
+    browser.evaluate(f"document.querySelector({json.dumps(selector)}).click(), true")
+
+
+def faults_in(browser, scene, must_see):
+    browser.evaluate("waitFrames(45)")
+    picture = browser.call("Page.captureScreenshot", optimizeForSpeed=True)["data"]
+    contrasts = browser.evaluate(f"contrasts('{picture}')")
+    unseen = set(must_see) - {name for name, _ in contrasts}
+    assert not unseen, f"{scene}, these weren't found: {unseen}"
+    return {f"{scene}, {name} has {ratio:.1f} to 1." for name, ratio in contrasts if ratio < LEAST_CONTRAST}
+
+
+def faults_with(browser, address, scheme):
+    features = {"forced-colors": "active", "prefers-color-scheme": scheme}
+    browser.call("Emulation.setEmulatedMedia", features=[{"name": k, "value": v} for k, v in features.items()])
+    open_ride(browser, address, ["BANANA", "MOON"])
+    chart = [f"the chart's {name}" for name in ("<", ">", "B", "O's mark", "apple 36°", "step off 6°")]
+    yield from faults_in(browser, f"In {scheme}, with the sound on", ["the icon of Sound", *chart])
+    click(browser, "[aria-label=Sound]")
+    yield from faults_in(browser, f"In {scheme}, with the sound off", ["the icon of Sound"])
+
+
+with open_browser() as (browser, address):
+    browser.call("Page.enable")
+    browser.call("Page.addScriptToEvaluateOnNewDocument", source=HELPERS)
+    browser.call("Emulation.setDeviceMetricsOverride", width=1280, height=800, deviceScaleFactor=2, mobile=False)
+    faults = sorted(fault for scheme in ("dark", "light") for fault in faults_with(browser, address, scheme))
+
+if faults:
+    sys.exit("\n".join(faults))
