@@ -57,6 +57,10 @@ class Browser:
         reply = self.call("Runtime.evaluate", expression=code, awaitPromise=True, returnByValue=True)
         return reply["result"]["value"]
 
+    def press(self, key, key_code, **params):
+        for kind in ("keyDown", "keyUp"):
+            self.call("Input.dispatchKeyEvent", type=kind, key=key, windowsVirtualKeyCode=key_code, **params)
+
     def close(self):
         os.killpg(self.process.pid, signal.SIGKILL)
         self.process.wait()

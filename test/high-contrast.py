@@ -1,5 +1,5 @@
 #!/usr/bin/env python3
-"""Checks that the built page can be read in high contrast, dark and light.
+"""Checks that all the built page's words, icons and marks can be read in high contrast, dark and light.
 
 A page test can't force the browser's colors, so this drives Chromium itself. It goes by pictures of
 the window, since what's behind the chart's ink is up to the browser.
@@ -33,10 +33,27 @@ HELPERS = """
     if (/^[A-Z]$/.test(text)) written.push([`${text}'s mark`, new DOMRect(chart.x + x - 5, chart.y + y + 17, 10, 10)]);
   };
 
-  window.parts = () => [
-    ...written.map(([name, box]) => [`the chart's ${name}`, box]),
-    ["the icon of Sound", document.querySelector("[aria-label=Sound] svg").getBoundingClientRect()],
-  ];
+  // This leaves out what's disabled, covered or scrolled away.
+  const isOnShow = (element, box) =>
+    box.width > 1 && !element.closest(":disabled, [aria-disabled=true], .sr-only") &&
+    [box.top + 2, box.bottom - 2].every(y => element.contains(document.elementFromPoint(box.x + box.width / 2, y)));
+
+  window.parts = () => {
+    const found = document.querySelector("dialog") ? [] : written.map(([name, box]) => [`the chart's ${name}`, box]);
+    for (const icon of document.querySelectorAll("svg")) {
+      const [owner, box] = [icon.parentElement, icon.getBoundingClientRect()];
+      if (isOnShow(owner, box)) found.push([`the icon of ${owner.ariaLabel ?? owner.textContent}`, box]);
+    }
+
+    const [texts, range] = [document.createTreeWalker(document.body, NodeFilter.SHOW_TEXT), new Range()];
+    while (texts.nextNode()) {
+      const text = texts.currentNode;
+      range.selectNode(text);
+      const [box] = range.getClientRects();
+      if (box && text.data.trim() && isOnShow(text.parentElement, box)) found.push([`"${text.data}"`, box]);
+    }
+    return found;
+  };
 
   const brightness = color => [0.2126, 0.7152, 0.0722].reduce((sum, weight, at) => {
     const share = (color >> 8 * at & 255) / 255;
@@ -57,6 +74,15 @@ HELPERS = """
   };
 """
 
+# This brings up the warning that a score wasn't saved.
+REFUSE_SCORES = """
+  const { setItem } = Storage.prototype;
+  Storage.prototype.setItem = function (key, text) {
+    if (key == "pumping-the-swing") throw new DOMException("There's no room.", "QuotaExceededError");
+    setItem.call(this, key, text);
+  };
+"""
+
 
 def open_ride(browser, address, words):
     """Opens the Back Garden, where she has performed these words."""
@@ -72,7 +98,7 @@ def click(browser, selector):
 
 
 def faults_in(browser, scene, must_see):
-    browser.evaluate("waitFrames(45)")
+    browser.evaluate("waitFrames(60)")
     picture = browser.call("Page.captureScreenshot", optimizeForSpeed=True)["data"]
     contrasts = browser.evaluate(f"contrasts('{picture}')")
     unseen = set(must_see) - {name for name, _ in contrasts}
@@ -89,10 +115,27 @@ def faults_with(browser, address, scheme):
     click(browser, "[aria-label=Sound]")
     yield from faults_in(browser, f"In {scheme}, with the sound off", ["the icon of Sound"])
 
+    # The browser leaves the page's own colors on whatever is pressed or selected.
+    click(browser, "[aria-label=Sound]")
+    click(browser, ".advice button")
+    browser.call("Input.insertText", text="<><>")
+    browser.press("ArrowDown", 40)
+    browser.press("ArrowRight", 39)
+    sound = browser.evaluate("document.querySelector('[aria-label=Sound]').getBoundingClientRect().toJSON()")
+    browser.call("Input.dispatchMouseEvent", type="mouseMoved", x=sound["x"] + 5, y=sound["y"] + 5)
+    yield from faults_in(browser, f"In {scheme}, during a search", ['"Hint"', "the icon of Sound", "the chart's A"])
+
+    click(browser, ".masthead button:last-of-type")
+    yield from faults_in(browser, f"In {scheme}, in Help", ['"How to play"'])
+
+    open_ride(browser, address, ["BANANA", "ANIMAL"])
+    browser.evaluate("until(() => document.querySelector('.result'))")
+    yield from faults_in(browser, f"In {scheme}, after a win that isn't saved", ['"★"', '"Try again"', '"OK"'])
+
 
 with open_browser() as (browser, address):
     browser.call("Page.enable")
-    browser.call("Page.addScriptToEvaluateOnNewDocument", source=HELPERS)
+    browser.call("Page.addScriptToEvaluateOnNewDocument", source=HELPERS + REFUSE_SCORES)
     browser.call("Emulation.setDeviceMetricsOverride", width=1280, height=800, deviceScaleFactor=2, mobile=False)
     faults = sorted(fault for scheme in ("dark", "light") for fault in faults_with(browser, address, scheme))
 
