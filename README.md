@@ -4,7 +4,7 @@ A word game in a web page. A girl on a swing has nobody to push her, so she perf
 
     stet run --watch    # serves it at http://127.0.0.1:8080
     stet test           # runs the tests, which need Node 22.15 or later, and Chromium
-    stet test --scripts # also checks large text, speed, the tune and a reopened ride, which needs Python 3.10 or later
+    stet test --scripts # also checks large text, high contrast, speed, the tune and a reopened ride, which needs Python 3.10 or later
     stet prove          # proves the claims
     stet release        # writes the site to site/dist
 
@@ -38,6 +38,7 @@ What should removing a word do when she couldn't perform the later words without
 - The forecast goes by rhythm alone, so it's given for anything up to twelve letters, even a word that's unlisted. It's for the word under the pointer or the arrow keys if there is one, though Space always queues what's typed.
 - While the field holds exactly a used word, and no other is being tried out, the sentence under it says that it's used. The chart still draws it, since it may be the start of a longer word. Once she has all her words, the sentence says that instead.
 - A word that's taken back or removed can be used again, and each playground starts with every word unused.
+- In high contrast, dark or light, the Sound button's icon has a contrast of at least 3 to 1, on or off, and so do the chart's signs, letters, marks and labels. The chart keeps its own pale paper there, as the picture keeps its sky.
 
 ## Removing a word
 
@@ -159,6 +160,7 @@ Scores and saved rides:
 - That a ride of over 2,000 words comes back whole, and that no notes pile up before the first key press.
 - That Space does what Enter does to a typed word, wherever the caret is.
 - That the first screen has room for its parts, with the browser's text at 16 to 40 pixels, in six sizes of window.
+- That the words, icons and marks on show have at least 3 to 1 in high contrast, dark and light, by pictures of five screens. That leaves out what's disabled, and is Chromium's emulation, not Windows itself.
 - The canvases, by sample pixels. The swing, the prize, the wave and the chart's two goals are read back in every playground, and the signs at the Back Garden and the Midnight Oak. Marks, letters and the speech balloon are read back in the Back Garden. The wording of the chart's goal labels is tested, but not read from its pixels.
 
 The notes of the tune are tested, but nobody has listened to them.

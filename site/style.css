@@ -44,7 +44,11 @@ body { background: #f5ecda; color: var(--ink) }
 .masthead h1 { font-size: 1.7rem; white-space: nowrap }
 .masthead p { margin-inline-end: auto }
 .masthead b { font-weight: 600 }
-.masthead button.ghost { background: none; color: var(--ink) }
+
+/* In high contrast, a pressed button would keep these colors, whatever was behind it. */
+@media not (forced-colors: active) {
+  .masthead button.ghost { background: none; color: var(--ink) }
+}
 
 .places { flex: none; gap: 6px; border: 0; box-shadow: none; overflow-x: auto }
 

@@ -74,3 +74,8 @@ h3 {
   input { letter-spacing: 0.01em }
   .words { flex: none; height: 13rem }
 }
+
+/* In high contrast, the arrows' word keeps its white background, so it needs its own ink too. */
+@media (forced-colors: active) {
+  [aria-selected="true"] { color: var(--ink) }
+}

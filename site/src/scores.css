@@ -24,3 +24,7 @@ dd { margin: 0; font-size: 1.25rem; font-weight: 700 }
 @media (prefers-reduced-motion: reduce) {
   .result .earned { animation: none }
 }
+
+@media (forced-colors: active) {
+  .stars { color: inherit }
+}
