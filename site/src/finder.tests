@@ -605,3 +605,27 @@ test "whatever keys, pointer and wheel do, the outline, the forecast and Enter a
       == forecast.describe(rest, aim.arrowed else aim.pointed else aim.typed, "kite")
   }
 }
+
+// Presses the key so many times, and gives what the field holds after each.
+fn texts_after(tab: BrowserTab, key: Str, count: Size) -> List<Text> {
+  List.filled_by(count, _ => {
+    tab.press(key)
+    tab.value("Next word")
+  })
+}
+
+test "Undo takes letters off and Redo puts them back, in either case, as far as a queued word" {
+  tab = open_game()
+  typed = each("cat moo", "CAT MOO")
+  for at in 0..typed.size {
+    tab.press(if typed[at] == ' ' { "space" } else { typed[at..at + 1] })
+  }
+
+  expect queued_words(tab) == ["CAT"] and tab.value("Next word") == "MOO"
+  expect texts_after(tab, "ctrl+z", 3) == ["MO", "M", ""]
+  expect texts_after(tab, "ctrl+shift+z", 3) == ["M", "MO", "MOO"]
+  expect texts_after(tab, "ctrl+z", 8) == ["MO", "M", "", "", "", "", "", ""]
+  expect texts_after(tab, "ctrl+shift+z", 8)
+    == ["M", "MO", "MOO", "MOO", "MOO", "MOO", "MOO", "MOO"]
+  expect queued_words(tab) == ["CAT"]
+}
