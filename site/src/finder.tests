@@ -2,7 +2,7 @@ import random
 import test_tabs { BrowserTab, css, open_blank_tab, role, wait }
 import ./helpers {
   choose, enter, height, listed, notice, open_game, option, outcomes, queued, queued_words,
-  search_in, wait_beats,
+  search_in, title, wait_beats,
 }
 import ./playgrounds
 import ./ride
@@ -628,4 +628,57 @@ test "Undo takes letters off and Redo puts them back, in either case, as far as 
   expect texts_after(tab, "ctrl+shift+z", 8)
     == ["M", "MO", "MOO", "MOO", "MOO", "MOO", "MOO", "MOO"]
   expect queued_words(tab) == ["CAT"]
+}
+
+test "Undo and Redo leave the caret where they changed the text" {
+  tab = search_in("Back Garden", "sufl")
+  for key in ["left", "left", "n", "ctrl+z", "x"] { tab.press_in("Next word", key) }
+  expect tab.value("Next word") == "SUXFL"
+  for key in ["end", "ctrl+z", "ctrl+y", "y"] { tab.press(key) }
+  expect tab.value("Next word") == "SUXYFL"
+}
+
+// Takes one of the steps that can change the field. Returns true if it's one that Undo stops at.
+fn edit_at_random(tab: BrowserTab, edit dice: random.Rng) -> Bool {
+  count = queued_words(tab).size
+  keys = ["a", "B", "c", "D", ",", ">", "4", "left", "backspace", "space"]
+  match dice.below(20) {
+    0..=1 => tab.click(["Her signs", "< any vowel"][dice.below(2)])
+    2..=3 => if not tab.is_disabled("Clear") { tab.click("Clear") }
+    4..=5 => tab.paste("Next word", ["e-mu", "moon ", "noon c"][dice.below(3)])
+    6 => for key in ["down", "enter"] { tab.press(key) }
+    7 => {
+      choose(tab, if title(tab) == "Seaside" { "Riverbank" } else { "Seaside" })
+      return true
+    }
+    8 => if count > 0 {
+      tab.click("Start over")
+      return true
+    }
+    else => tab.press(keys[dice.below(keys.size)])
+  }
+
+  queued_words(tab).size > count
+}
+
+test "whatever was done to the field, Undo and Redo go through just what it has held" {
+  set_time_limit(120s)
+  tab = search_in("Seaside", "")
+  var dice = random.new(each(1, 2)), held: List<Text> = [""], at = 0
+  for _ in 0..150 {
+    tab.focus("Next word")
+    roll = dice.below(10)
+    if roll < 5 {
+      if edit_at_random(tab, edit dice) { (held, at) = ([""], 0) }
+      if tab.value("Next word") != held[at] {
+        held = held[..=at] + [tab.value("Next word")]
+        at += 1
+      }
+    } else {
+      before = queued_words(tab)
+      tab.press(if roll < 8 { "ctrl+z" } else { "ctrl+shift+z" })
+      at = if roll < 8 { max(at - 1, 0) } else { min(at + 1, held.size - 1) }
+      expect tab.value("Next word") == held[at] and queued_words(tab) == before
+    }
+  }
 }
