@@ -4,7 +4,7 @@ A word game in a web page. A girl on a swing has nobody to push her, so she perf
 
     stet run --watch    # serves it at http://127.0.0.1:8080
     stet test           # runs the tests, which need Node 22.15 or later, and Chromium
-    stet test --scripts # also checks large text, high contrast, speed, the tune and a reopened ride, which needs Python 3.10 or later
+    stet test --scripts # also checks large text, high contrast, speed, the tune, the Undo menu and a reopened ride, which needs Python 3.10 or later
     stet prove          # proves the claims
     stet release        # writes the site to site/dist
 
@@ -35,6 +35,7 @@ What should removing a word do when she couldn't perform the later words without
 - Marks go by her height as it's shown, so a gain too small to show hinders. The last E of EVERYWHERE in the Autumn Orchard lifts her from 15.28° to 15.34°, and gets a cross.
 - She refuses a word if any of its letters would end with her height past 90°. Only the ends of beats count, so she can turn round at up to 92° in the middle of one, as in IDEOLOGUE, KALEIDOSCOPE, ABILITY at the Seaside.
 - The field holds up to 24 letters and signs. Her longest words have twelve, so anything longer matches nothing, gets no forecast and no signs, and is refused and left in the field to be mended.
+- Undo and Redo go through what the field has held, one edit at a time and in either case, and never change her words. A comma, Her signs and Clear are edits like any other. **They stop** where the page emptied the field, for a queued word, Start over, Try again or a change of playground, and go back 1,000 edits at most. The keys are Ctrl+Z, and Ctrl+Shift+Z or Ctrl+Y, or Command with the first two. The browser's menu works too, but may run out sooner.
 - The forecast goes by rhythm alone, so it's given for anything up to twelve letters, even a word that's unlisted. It's for the word under the pointer or the arrow keys if there is one, though Space always queues what's typed.
 - While the field holds exactly a used word, and no other is being tried out, the sentence under it says that it's used. The chart still draws it, since it may be the start of a longer word. Once she has all her words, the sentence says that instead.
 - A word that's taken back or removed can be used again, and each playground starts with every word unused.
@@ -158,6 +159,7 @@ Scores and saved rides:
 - Writing rides to the browser and reading them back, including with two windows, damaged rides and full storage.
 - That stars are saved or warned of, and that no saved score gets worse, while two windows win, reload and run out of storage at random.
 - That a ride of over 2,000 words comes back whole, and that no notes pile up before the first key press.
+- That Undo and Redo give just what the field has held, and leave her words alone, whatever a random player has done to it. The caret and the browser's menu are tested by examples.
 - That Space does what Enter does to a typed word, wherever the caret is.
 - That the first screen has room for its parts, with the browser's text at 16 to 40 pixels, in six sizes of window.
 - That the words, icons and marks on show have at least 3 to 1 in high contrast, dark and light, by pictures of five screens. That leaves out what's disabled, and is Chromium's emulation, not Windows itself.
@@ -176,13 +178,13 @@ It's all in site/src.
 | The views | app, finder, queue, goals, scores, help, sound, wheel |
 | The canvases | scene and chart, drawn with acting, rig, girl, backdrop, trees, prizes, themes, ink and geometry |
 
-The page uses Stet's look, icons, tabs, dialog and toasts. It leaves these parts:
+The page uses Stet's look, icons, tabs, dialog and toasts, and extra/undo for the field. It leaves these parts:
 
 - **The combobox's ready-made view.** Its list either floats over the page, or stays open with an option already chosen, so that Enter could queue a word that wasn't typed. The finder uses the combobox's `choices` for its keys, under a list of its own.
 - **extra/tree_view and extra/data_table, for the rows.** Each has its own focus and keys, and the tree takes typed letters. Here the focus stays in the field, whose arrow keys go through the words.
 - **storage's slots and records, for unfinished rides.** One slot would let damage to a ride cost the others, and records aren't there until a moment after the page opens. So each ride has its own key in `Storage`.
 - **A slot's own saving, for scores.** After one failure it warns no more, and it stops saving if another window then saves. So scores are read through a slot, and written to `Storage`.
-- **extra/undo.** A ride is a list of words, so taking one back or removing one only shortens it.
+- **extra/undo, for her words.** A ride is a list of words, so taking one back or removing one only shortens it.
 - **extra/sortable.** She starts on a word as soon as it's queued, so the queue can't be reordered.
 - **Tooltips, for the bins.** Each is right beside the word that it removes, and Help explains them.
 - **Shortcuts.** Every letter key belongs to the word field.

@@ -110,7 +110,7 @@ pub view Finder() {
   fn press(key: KeyEvent) {
     if key.key is "ArrowDown" | "ArrowUp" { @hovered = none }
     if key.key == "Escape" { @list.close() }
-    if toggle_by_key(key) or @list.press(key) { return }
+    if retrace_by_key(key) or toggle_by_key(key) or @list.press(key) { return }
     if key.key == "Backspace" and game.search.is_empty() and not key.repeat { game.take_back() }
   }
 
@@ -127,7 +127,14 @@ pub view Finder() {
       autocapitalize="characters"
       spellcheck="false"
       value={game.search}
-      on.input={game.type_text(value)}
+      on.input={
+        // A browser's menu has Undo and Redo too.
+        match event.input_type {
+          "historyUndo" => retrace(:undo)
+          "historyRedo" => retrace(:redo)
+          else => game.type_text(value)
+        }
+      }
       on.keydown={press(event)}
       on.blur={@list.close()}
     />
@@ -184,6 +191,26 @@ pub view Finder() {
       <button class="link" on.click={@shown_count += page_size}>"Show more"</button>
     }
   </div>
+}
+
+// The browser sends no input for these keys unless its own record has a step to take.
+fn retrace_by_key(key: KeyEvent) -> Bool {
+  if key.alt or not (key.ctrl or key.meta) { return false }
+  match key.key.lower_ascii() {
+    "z" => retrace(if key.shift { :redo } else { :undo })
+    "y" if key.ctrl => retrace(:redo)
+    else => return false
+  }
+
+  key.prevent_default()
+  true
+}
+
+fn retrace(way: game.Retrace) {
+  before = copy game.search
+  if game.retrace(way) {
+    Window.place_caret("word", words.up_to_change(before, game.search))
+  }
 }
 
 fn heading(found: [Row]) -> Text {

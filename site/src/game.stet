@@ -1,4 +1,5 @@
 // The state of the game, and everything that the player can do to it.
+import extra/undo
 import widgets/toasts
 import ./course { Position, start }
 import ./forecast { Guidance }
@@ -18,6 +19,10 @@ var parked = Map<Place, Performance>()
 
 // What's in the field.
 pub var search = ""
+
+// What it held before, for Undo. The browser's own record goes wrong once the page has rewritten the
+// field, as it does for each lower-case letter.
+var edits = undo.History<Text>.new()
 
 // The word in the list that the pointer or the arrow keys are on.
 var browsed: Text? = none
@@ -95,7 +100,7 @@ pub fn go_to(next: Place) {
   @parked[@place] = @show
   @place = next
   @show = @parked.get(next) else saving.load_ride(next)
-  @search = ""
+  reset_field()
   @notice = ""
   saving.save_place(next)
 }
@@ -117,10 +122,24 @@ pub fn type_text(text: Str) {
 
   parts = text.split(' ').list()
   for at, part in parts {
-    @search = words.tidy(part)
+    @edits.change(edit @search, it => it = words.tidy(part))
     if at < parts.size - 1 { submit() }
     if not @notice.is_empty() { return }
   }
+}
+
+pub type Retrace = undo | redo
+
+// Returns false if there's no step to take that way.
+pub fn retrace(way: Retrace) -> Bool {
+  has_moved = if way == :undo { @edits.undo(edit @search) } else { @edits.redo(edit @search) }
+  if has_moved { @notice = "" }
+  has_moved
+}
+
+fn reset_field() {
+  @search = ""
+  @edits.clear()
 }
 
 // A word that has been used can't be tried out, since it can't be queued.
@@ -143,7 +162,7 @@ pub fn queue(word: Str) {
     return
   }
 
-  @search = ""
+  reset_field()
   @notice = ""
   save_words()
 }
@@ -161,7 +180,7 @@ pub fn take_back() { keep_first((@current.turns.size - 1).to_size_clamped()) }
 
 pub fn start_over() {
   keep_first(0)
-  @search = ""
+  reset_field()
 }
 
 fn keep_first(count: Size) {
