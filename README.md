@@ -10,10 +10,6 @@ A word game in a web page. A girl on a swing has nobody to push her, so she perf
 
 It's written in Stet, whose pages are experimental. It has only been tried in Chromium.
 
-## An open question for the owner
-
-What should removing a word do when she couldn't perform the later words without it? They might take her past 90°, or let her step off with words still to come. Dropping them would take out more than that one word, and keeping them would break the game's rules. So **the removal is refused**, nothing changes, and the page names the word that's in the way. In the Back Garden, CAT can't be removed from BANANA, CAT, TOMATO, LEMON, which would go too high, or from BANANA, CAT, ANIMAL, MOON, which would end at ANIMAL.
-
 ## How to play
 
 - Type a word and press Enter or Space, or pick one from the list. She knows about 3,200.
@@ -43,7 +39,8 @@ What should removing a word do when she couldn't perform the later words without
 
 ## Removing a word
 
-- The later words stay in their order and close the gap, unless she couldn't perform them all, as above. The last word can always be removed, which is the same as Take back.
+- The later words stay in their order and close the gap. The last word can always be removed, which is the same as Take back.
+- If the later words would then take her past 90°, or let her step off with words still to come, the removal is refused. Nothing changes, and the page names the word that's in the way. In the Back Garden, CAT can't be removed from BANANA, CAT, TOMATO, LEMON, which would go too high, or from BANANA, CAT, ANIMAL, MOON, which would end at ANIMAL.
 - If she hasn't started on the word, she carries on. Otherwise she goes back to the end of the word before it, or to rest, and performs the later words afresh. If they now finish the ride, it scores when she steps off.
 - What's typed in the field stays, and so does every score.
 - From the keyboard, the focus goes to the next word's button, or else the previous word's, or else the field. If the removal is refused, it stays where it is. A click or a tap gives it to none of those.
