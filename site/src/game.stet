@@ -20,8 +20,8 @@ var parked = Map<Place, Performance>()
 // What's in the field.
 pub var search = ""
 
-// What it held before, for Undo. The browser's own record goes wrong once the page has rewritten the
-// field, as it does for each lower-case letter.
+// What it held before, for Undo. The browser's own record goes wrong once the page has rewritten
+// the field, as it does for each lower-case letter.
 var edits = undo.History<Text>.new()
 
 // The word in the list that the pointer or the arrow keys are on.

@@ -71,7 +71,10 @@ pub fn up_to_change(before: Str, after: Str) -> Text {
   shorter = min(before.size, after.size)
   var start = 0, end = 0
   while start < shorter and before[start] == after[start] { start += 1 }
-  while start + end < shorter and before[before.size - 1 - end] == after[after.size - 1 - end] { end += 1 }
+  while start + end < shorter and before[before.size - 1 - end] == after[after.size - 1 - end] {
+    end += 1
+  }
+
   after[..after.size - end]
 }
 
