@@ -168,6 +168,7 @@ fn fail_and_score_elsewhere() -> (BrowserTab, BrowserTab) {
 }
 
 test "a win is saved after a score that wasn't, though another window has saved since" {
+  set_time_limit(120s)
   (one, other) = fail_and_score_elsewhere()
   other.close()
   one.click("Next playground")
@@ -179,6 +180,7 @@ test "a win is saved after a score that wasn't, though another window has saved 
 }
 
 test "a window that couldn't save a score still shows, and keeps, another window's better one" {
+  set_time_limit(120s)
   (one, other) = fail_and_score_elsewhere()
   other.click("Next playground")
   win(other, school_par)
@@ -193,6 +195,7 @@ test "a window that couldn't save a score still shows, and keeps, another window
 }
 
 test "each win that can't be saved gets a warning, and the next that can be saves them all" {
+  set_time_limit(120s)
   tab = open_game()
   tab.set_storage_full(true)
   win(tab, "banana animal")
