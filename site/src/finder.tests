@@ -2,7 +2,7 @@ import random
 import test_tabs { BrowserTab, css, open_blank_tab, role, wait }
 import ./helpers {
   choose, enter, height, listed, notice, open_game, option, outcomes, queued, queued_words,
-  search_in, title, wait_beats,
+  search_in, stars_shown, title, wait_beats,
 }
 import ./playgrounds
 import ./ride
@@ -681,4 +681,78 @@ test "whatever was done to the field, Undo and Redo go through just what it has 
       expect tab.value("Next word") == held[at] and queued_words(tab) == before
     }
   }
+}
+
+test "the list's heading counts her words, or those that were found" {
+  tab = open_game()
+  expect headings(tab) == ["Ideas, from her list of 3,214 words"]
+  tab.type("Next word", "PUMPKINS")
+  expect headings(tab) == ["1 word starts like that"]
+  tab.type("Next word", "><<<<<")
+  expect headings(tab) == ["1 rhythm starts like that (1 word)", "Near fits: 127 rhythms"]
+}
+
+test "Command+Z undoes the letter that was refused, and Redo doesn't bring the refusal back" {
+  tab = open_game()
+  for key in ["C", "A", "T", "Z", "enter"] { tab.press(key) }
+  expect notice(tab) == "CATZ isn't in her list."
+  tab.press("meta+z")
+  expect tab.value("Next word") == "CAT" and notice(tab) == ""
+  expect sentence(tab) == "3 of 3 would help. Ends at 18°."
+  tab.press("meta+shift+z")
+  expect tab.value("Next word") == "CATZ" and notice(tab) == "" and queued_words(tab).is_empty()
+}
+
+test "a sign goes to the field from a button, but a shortcut or a digit doesn't" {
+  tab = open_game()
+  tab.focus("Hint")
+  for key in ["ctrl+b", "4"] { tab.press(key) }
+  expect tab.value("Next word") == "" and tab.is_focused("Hint")
+  tab.press(",")
+  expect tab.value("Next word") == "<" and tab.is_focused("Next word")
+}
+
+test "what was typed outlasts her stepping off, and isn't added to, but Try again empties it" {
+  tab = search_in("Back Garden", "banana animal ")
+  wait_beats(2)
+  for key in ["c", "a", "t"] { tab.press_in("Next word", key) }
+  wait_beats(10)
+  expect tab.count(css(".result")) == 1
+  tab.press("s")
+  if each(true, false) {
+    tab.click("Take back")
+    expect queued_words(tab) == ["BANANA"] and tab.value("Next word") == "CAT"
+  } else {
+    tab.click("Try again")
+    expect tab.value("Next word") == "" and tab.is_focused("Next word")
+    tab.press("ctrl+z")
+    expect tab.value("Next word") == ""
+  }
+
+  expect stars_shown(tab)[0] == "★★★"
+}
+
+test "the arrows keep their word when the wheel scrolls the page with the pointer outside the list" {
+  tab = open_game()
+  tab.resize(600, 700)
+  tab.type("Next word", "pump")
+  for _ in 0..2 { tab.press("down") }
+  tab.hover(css("#chart"))
+  before = tab.bounding_box(css("#chart"))
+  tab.scroll_by(css("#chart"), 0.0, 20.0)
+  expect tab.bounding_box(css("#chart")).y == before.y - 20.0
+  expect on_arrows(tab) == ["PUMPING"] and sentence(tab) == "4 of 7 would help. Ends at 6°."
+  tab.press("enter")
+  expect queued_words(tab) == ["PUMPING"]
+}
+
+test "the list begins afresh when a ride is watched again" {
+  tab = search_in("Back Garden", "banana animal >><")
+  tab.click("Show more")
+  tab.click("5 more like GNU")
+  tab.press_in("Next word", "down")
+  expect on_arrows(tab) == ["GNU"] and listed(tab).size == 95
+  wait_beats(12)
+  tab.click("Watch again")
+  expect on_arrows(tab).is_empty() and listed(tab).size == 60 and tab.value("Next word") == ">><"
 }

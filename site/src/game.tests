@@ -1,8 +1,8 @@
 import random
 import test_tabs { BrowserTab, css, role, wait }
 import ./helpers {
-  choose, enter, height, listed, marks, notice, open_game, queued_words, stars_shown, title,
-  wait_beats,
+  choose, enter, height, listed, marks, notice, open_game, option, queued_words, search_in,
+  stars_shown, title, wait_beats,
 }
 import ./ride { Ride, ride_of }
 
@@ -279,4 +279,37 @@ test "rides and scores in two playgrounds agree with a plain model, whatever the
 test "rides and scores agree with the plain model when the player also removes words" {
   set_time_limit(120s)
   play_at_random(each(1, 4), 31)
+}
+
+test "a refusal goes at the next move, even one that changes nothing" {
+  tab = search_in("Back Garden", "banana cat animal moon pumpk ")
+  expect notice(tab) == "PUMPK isn't in her list."
+  match each("a digit", "an arrow", "the pointer", "a refused removal") {
+    "a digit" => tab.press_in("Next word", "4")
+    "an arrow" => tab.press_in("Next word", "down")
+    "the pointer" => tab.hover(option("PUMPKIN"))
+    else => tab.click("Remove CAT")
+  }
+
+  expect notice(tab) == "" and tab.value("Next word") == "PUMPK" and queued_words(tab).size == 4
+}
+
+test "a refusal stays through what isn't a move" {
+  tab = search_in("Back Garden", "banana tomato ")
+  tab.click(option("LEMON"))
+  for key in ["enter", "escape", "ctrl+z", "ctrl+y"] { tab.press_in("Next word", key) }
+
+  // A used word can't be tried out.
+  tab.hover(option("BANANA"))
+  tab.click("Hint")
+  wait_beats(12)
+  expect notice(tab) == "LEMON would take her past 90°, and the ropes would go slack."
+}
+
+test "a refusal goes when the pointer takes over the word that the arrows were on" {
+  tab = search_in("Back Garden", "pumpk")
+  for key in ["down", "space"] { tab.press_in("Next word", key) }
+  expect notice(tab) == "PUMPK isn't in her list."
+  tab.hover(option("PUMPKIN"))
+  expect notice(tab) == ""
 }

@@ -1,5 +1,5 @@
 import test_tabs { css, role }
-import ./helpers { enter, open_game }
+import ./helpers { enter, open_game, search_in }
 
 with test_tabs
 
@@ -47,4 +47,14 @@ test "the instructions explain removing a word" {
   tab = open_game()
   tab.click("Help")
   expect tab.has_text(role(:dialog), "The bin beside a queued word removes just that word.")
+}
+
+test "a hint goes away when Hint is pressed again, or when a word is removed" {
+  tab = search_in("School Yard", "fantastic pencil ")
+  hint = "One way to make par begins FANTASTIC, SPAGHETTI."
+  own = "This one waltzes. A vowel on every third beat is FANTASTIC."
+  for (button, shown) in [("Hint", hint), ("Hint", own), ("Hint", hint), ("Remove PENCIL", own)] {
+    tab.click(button)
+    expect tab.texts(css(".advice p")) == [shown]
+  }
 }

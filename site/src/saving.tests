@@ -323,3 +323,20 @@ test "scores that can't be read are set aside when a win replaces them" {
   expect saved_stars(tab) == [3, 0]
   expect tab.stored(:local, "pumping-the-swing.unread") == `{"best":{"scho`
 }
+
+test "a run of failures to save her words gets one warning, and the next run gets another" {
+  tab = open_game()
+  tab.set_storage_full(true)
+  tab.paste("Next word", "cat emu ")
+  expect tab.count(css("[data-kind=error]"), showing: warning) == 1
+  dismiss_warnings(tab)
+  enter(tab, "owl")
+  tab.set_storage_full(false)
+  enter(tab, "moon")
+  expect tab.count(css("[data-kind=error]")) == 0
+  tab.set_storage_full(true)
+  enter(tab, "noon")
+  expect tab.count(css("[data-kind=error]"), showing: warning) == 1
+  tab.reload()
+  expect queued_words(tab) == ["CAT", "EMU", "OWL", "MOON"]
+}
