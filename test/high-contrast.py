@@ -4,18 +4,14 @@
 A page test can't force the browser's colors, so this drives Chromium itself. It goes by pictures of
 the window, since what's behind the chart's ink is up to the browser.
 """
-import json
 import sys
 
-from chromium import open_browser
+from page import game_page
 
 LEAST_CONTRAST = 3
 
 # Each part is a name and a box in the window. The chart's are noted as it writes them.
-HELPERS = """
-  window.waitFrames = async count => { while (count--) await new Promise(requestAnimationFrame); return true };
-  window.until = async isSo => { while (!isSo()) await waitFrames(1); return true };
-
+MEASURE = """
   let written = [];
   const pen = CanvasRenderingContext2D.prototype, { clearRect, fillText } = pen;
   pen.clearRect = function (...box) {
@@ -84,60 +80,46 @@ REFUSE_SCORES = """
 """
 
 
-def open_ride(browser, address, words):
-    """Opens the Back Garden, where she has performed these words."""
-    saved = json.dumps({"words": words, "words_done": len(words)})
-    source = f"localStorage.clear(); localStorage.setItem('pumping-the-swing-ride-garden', {json.dumps(saved)})"
-    browser.call("Page.addScriptToEvaluateOnNewDocument", source=source)
-    browser.call("Page.navigate", url=address)
-    browser.evaluate(f"until(() => document.querySelectorAll('.queue li').length == {len(words)})")
-
-
-def click(browser, selector):
-    browser.evaluate(f"document.querySelector({json.dumps(selector)}).click(), true")
-
-
-def faults_in(browser, scene, must_see):
-    browser.evaluate("waitFrames(60)")
-    picture = browser.call("Page.captureScreenshot", optimizeForSpeed=True)["data"]
-    contrasts = browser.evaluate(f"contrasts('{picture}')")
+def faults_in(page, scene, must_see):
+    page.evaluate("waitFrames(60)")
+    picture = page.browser.call("Page.captureScreenshot", optimizeForSpeed=True)["data"]
+    contrasts = page.evaluate(f"contrasts('{picture}')")
     unseen = set(must_see) - {name for name, _ in contrasts}
     assert not unseen, f"{scene}, these weren't found: {unseen}"
     return {f"{scene}, {name} has {ratio:.1f} to 1." for name, ratio in contrasts if ratio < LEAST_CONTRAST}
 
 
-def faults_with(browser, address, scheme):
+def faults_with(page, scheme):
     features = {"forced-colors": "active", "prefers-color-scheme": scheme}
-    browser.call("Emulation.setEmulatedMedia", features=[{"name": k, "value": v} for k, v in features.items()])
-    open_ride(browser, address, ["BANANA", "MOON"])
+    page.browser.call("Emulation.setEmulatedMedia", features=[{"name": k, "value": v} for k, v in features.items()])
+    page.open(["BANANA", "MOON"])
     chart = [f"the chart's {name}" for name in ("<", ">", "B", "O's mark", "apple 36°", "step off 6°")]
-    yield from faults_in(browser, f"In {scheme}, with the sound on", ["the icon of Sound", *chart])
-    click(browser, "[aria-label=Sound]")
-    yield from faults_in(browser, f"In {scheme}, with the sound off", ["the icon of Sound"])
+    yield from faults_in(page, f"In {scheme}, with the sound on", ["the icon of Sound", *chart])
+    page.click("[aria-label=Sound]")
+    yield from faults_in(page, f"In {scheme}, with the sound off", ["the icon of Sound"])
 
     # The browser leaves the page's own colors on whatever is pressed or selected.
-    click(browser, "[aria-label=Sound]")
-    click(browser, ".advice button")
-    browser.call("Input.insertText", text="<><>")
-    browser.press("ArrowDown", 40)
-    browser.press("ArrowRight", 39)
-    sound = browser.evaluate("document.querySelector('[aria-label=Sound]').getBoundingClientRect().toJSON()")
-    browser.call("Input.dispatchMouseEvent", type="mouseMoved", x=sound["x"] + 5, y=sound["y"] + 5)
-    yield from faults_in(browser, f"In {scheme}, during a search", ['"Hint"', "the icon of Sound", "the chart's A"])
+    page.click("[aria-label=Sound]")
+    page.click(".advice button")
+    page.browser.call("Input.insertText", text="<><>")
+    page.browser.press("ArrowDown", 40)
+    page.browser.press("ArrowRight", 39)
+    sound = page.evaluate("document.querySelector('[aria-label=Sound]').getBoundingClientRect().toJSON()")
+    page.browser.call("Input.dispatchMouseEvent", type="mouseMoved", x=sound["x"] + 5, y=sound["y"] + 5)
+    yield from faults_in(page, f"In {scheme}, during a search", ['"Hint"', "the icon of Sound", "the chart's A"])
 
-    click(browser, ".masthead button:last-of-type")
-    yield from faults_in(browser, f"In {scheme}, in Help", ['"How to play"'])
+    page.click(".masthead button:last-of-type")
+    yield from faults_in(page, f"In {scheme}, in Help", ['"How to play"'])
 
-    open_ride(browser, address, ["BANANA", "ANIMAL"])
-    browser.evaluate("until(() => document.querySelector('.result'))")
-    yield from faults_in(browser, f"In {scheme}, after a win that isn't saved", ['"★"', '"Try again"', '"OK"'])
+    page.open(["BANANA", "ANIMAL"])
+    page.wait_until("count('.result') > 0")
+    yield from faults_in(page, f"In {scheme}, after a win that isn't saved", ['"★"', '"Try again"', '"OK"'])
 
 
-with open_browser() as (browser, address):
-    browser.call("Page.enable")
-    browser.call("Page.addScriptToEvaluateOnNewDocument", source=HELPERS + REFUSE_SCORES)
-    browser.call("Emulation.setDeviceMetricsOverride", width=1280, height=800, deviceScaleFactor=2, mobile=False)
-    faults = sorted(fault for scheme in ("dark", "light") for fault in faults_with(browser, address, scheme))
+with game_page() as page:
+    page.add_script(MEASURE + REFUSE_SCORES)
+    page.browser.call("Emulation.setDeviceMetricsOverride", width=1280, height=800, deviceScaleFactor=2, mobile=False)
+    faults = sorted(fault for scheme in ("dark", "light") for fault in faults_with(page, scheme))
 
 if faults:
     sys.exit("\n".join(faults))

@@ -6,7 +6,7 @@ drives Chromium itself.
 """
 import sys
 
-from chromium import open_browser
+from page import game_page
 
 # Each is a text size, and a window's width and height. The narrowest is 20 text sizes wide, as a
 # small phone is at the usual size.
@@ -15,9 +15,7 @@ CASES = [(size, *window) for size in (16, 20, 24, 32, 40) for window in WINDOWS 
 
 # Waits for the page to be drawn, and then lists what's wrong with it.
 FAULTS = """(async () => {
-  const frame = () => new Promise(requestAnimationFrame);
-  while (!document.querySelector("[role=option]")) await frame();
-  for (let count = 0; count < 3; count++) await frame();
+  await waitFrames(3);
 
   const box = selector => document.querySelector(selector).getBoundingClientRect();
   const fits = selector => {
@@ -35,10 +33,8 @@ FAULTS = """(async () => {
 
   // These find the longest words, and the row that has the most.
   for (const signs of [">", "<", "><>>"]) {
-    const field = document.querySelector("#word");
-    field.value = signs;
-    field.dispatchEvent(new InputEvent("input", { bubbles: true }));
-    await frame();
+    fillField(signs);
+    await waitFrames(1);
     const parts = [...document.querySelectorAll(".words, .words [role=option], .words button")];
     rules[`a row of ${signs} is cut off`] =
       parts.length > 60 && parts.every(part => part.scrollWidth <= part.clientWidth + 1);
@@ -47,19 +43,19 @@ FAULTS = """(async () => {
 })()"""
 
 
-def faults_at(browser, address, text_size, width, height):
-    browser.call("Page.setFontSizes", fontSizes={"standard": text_size})
-    browser.call(
+def faults_at(page, text_size, width, height):
+    page.browser.call("Page.setFontSizes", fontSizes={"standard": text_size})
+    page.browser.call(
         "Emulation.setDeviceMetricsOverride", width=width, height=height, deviceScaleFactor=1, mobile=False
     )
-    browser.call("Page.navigate", url=address)
-    faults = browser.evaluate(FAULTS)
-    assert browser.evaluate("getComputedStyle(document.documentElement).fontSize") == f"{text_size}px"
+    page.open()
+    faults = page.evaluate(FAULTS)
+    assert page.evaluate("getComputedStyle(document.documentElement).fontSize") == f"{text_size}px"
     return [f"With {text_size}px text at {width} by {height}, {fault}." for fault in faults]
 
 
-with open_browser() as (browser, address):
-    faults = [fault for case in CASES for fault in faults_at(browser, address, *case)]
+with game_page() as page:
+    faults = [fault for case in CASES for fault in faults_at(page, *case)]
 
 if faults:
     sys.exit("\n".join(faults))

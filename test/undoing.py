@@ -1,23 +1,20 @@
 #!/usr/bin/env python3
 """Uses Undo and Redo in the built page as a browser's menu does, which a page test can't."""
-from chromium import open_browser
+from page import game_page
 
 
-def texts_after(browser, command, count):
+def texts_after(page, command, count):
     for _ in range(count):
-        browser.press("Unidentified", 0, commands=[command])
-        yield browser.evaluate("document.querySelector('#word').value")
+        page.browser.press("Unidentified", 0, commands=[command])
+        yield page.evaluate("document.querySelector('#word').value")
 
 
-with open_browser() as (browser, address):
-    browser.call("Page.navigate", url=address)
-    browser.evaluate("""(async () => {
-      while (document.activeElement?.id != "word") await new Promise(requestAnimationFrame);
-      return true;
-    })()""")
+with game_page() as page:
+    page.open()
+    page.wait_until("document.activeElement?.id == 'word'")
     for letter in "cat moo":
-        browser.call("Input.insertText", text=letter)
+        page.browser.call("Input.insertText", text=letter)
 
-    seen = [*texts_after(browser, "undo", 8), *texts_after(browser, "redo", 8)]
+    seen = [*texts_after(page, "undo", 8), *texts_after(page, "redo", 8)]
     assert seen == ["MO", "M"] + [""] * 6 + ["M", "MO"] + ["MOO"] * 6, seen
-    assert browser.evaluate("document.querySelectorAll('.queue li').length") == 1
+    assert page.count(".queue li") == 1
