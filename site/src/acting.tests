@@ -1,8 +1,6 @@
 import ./course { Course }
 import ./playgrounds { Place }
-import ./swing { Swing }
-
-const garden = Course { swing: Swing(2.0, 30), branch: 360, step_off: 60 }
+import ./samples { garden }
 
 fn performing(course: Course, queued: [Text]) -> Performance {
   var show = Performance(course)

@@ -1,6 +1,4 @@
-import ./playgrounds
-
-const garden = playgrounds.at(:garden).course
+import ./samples { garden }
 
 test "a bookmark goes back to the start of the word that she's on" {
   var show = Performance(garden)

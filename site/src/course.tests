@@ -1,36 +1,35 @@
-// Each beat on this swing adds or takes 6°.
-const short = Course { swing: Swing(2.0, 30), branch: 360, step_off: 60 }
+import ./samples { garden }
 
 fn marks(beats: [Beat]) -> Text {
   beats.map(beat => if beat.mark == :helps { "+" } else { "-" }).join("")
 }
 
 test "every letter of BANANA helps her climb, and the last one touches the branch" {
-  beats = short.perform(start, "BANANA")
+  beats = garden.perform(start, "BANANA")
   expect marks(beats) == "++++++"
   expect beats.find_where(beat => beat.touches_branch()) == 5
 }
 
 test "a letter that's out of time hinders her climb" {
-  expect marks(short.perform(start, "MOON")) == "++--"
-  expect marks(short.perform(start, "PUMPKIN")) == "+++-+++"
+  expect marks(garden.perform(start, "MOON")) == "++--"
+  expect marks(garden.perform(start, "PUMPKIN")) == "+++-+++"
 }
 
 test "after the branch, it's the letters that slow her that help" {
-  top = end_of(short.perform(start, "BANANA"), start)
-  expect marks(short.perform(top, "TOMATO")) == "------"
+  top = end_of(garden.perform(start, "BANANA"), start)
+  expect marks(garden.perform(top, "TOMATO")) == "------"
 
   // She's still after six letters, so the seventh sets her going again.
-  expect marks(short.perform(top, "ORIGAMI")) == "++++++-"
+  expect marks(garden.perform(top, "ORIGAMI")) == "++++++-"
 }
 
 test "swinging out to the branch a second time doesn't help" {
-  beats = short.perform(start, "BANANANA")
-  expect beats[7].peak >= short.branch and marks(beats) == "++++++--"
+  beats = garden.perform(start, "BANANANA")
+  expect beats[7].peak >= garden.branch and marks(beats) == "++++++--"
 }
 
 test "swinging high enough backward doesn't touch a branch that's in front" {
-  beats = short.perform(start, "ANIMAL")
+  beats = garden.perform(start, "ANIMAL")
   expect end_of(beats, start).motion.height() == 360
   expect end_of(beats, start).aim == :climb
 }
@@ -50,9 +49,9 @@ test "a letter that leaves her height as it was hinders" {
 }
 
 test "she can step off only after the branch, and only when she's slow enough" {
-  expect not short.can_step_off(start)
-  expect not short.can_step_off(end_of(short.perform(start, "BANANAOVEN"), start))
-  expect short.can_step_off(end_of(short.perform(start, "BANANAOPERA"), start))
+  expect not garden.can_step_off(start)
+  expect not garden.can_step_off(end_of(garden.perform(start, "BANANAOVEN"), start))
+  expect garden.can_step_off(end_of(garden.perform(start, "BANANAOPERA"), start))
 }
 
 test "MOONBEAM and RAINCOAT do the same from anywhere" (before: List<Lean>) {

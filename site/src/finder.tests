@@ -4,8 +4,7 @@ import ./helpers {
   choose, enter, height, listed, notice, open_game, option, outcomes, queued, queued_words,
   search_in, stars_shown, title, wait_beats,
 }
-import ./playgrounds
-import ./ride
+import ./samples { after }
 
 with test_tabs
 
@@ -596,7 +595,7 @@ fn Aim.take_step(edit self, tab: BrowserTab, edit dice: random.Rng) {
 test "whatever keys, pointer and wheel do, the outline, the forecast and Enter agree" {
   set_time_limit(120s)
   tab = search_in("School Yard", "be")
-  rest = ride.ride_of(playgrounds.at(:school).course, []) else panic("no words are refused")
+  rest = after(:school, [])
   var dice = random.new(each(1, 2)), aim = Aim {}
   for _ in 0..80 {
     aim.take_step(tab, edit dice)

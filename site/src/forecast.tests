@@ -2,10 +2,7 @@ import ./course { start }
 import ./playgrounds { Place }
 import ./rhythm { Lean }
 import ./ride { ride_of }
-
-fn after(place: Place, queued: [Text]) -> Ride {
-  ride_of(playgrounds.at(place).course, queued) else panic("a word was refused")
-}
+import ./samples { after }
 
 fn signs(ride: Ride, count: Int) -> Text {
   guide(ride.course, ride.end(), count).map(beat => Text(words.sign_of(beat.lean))).join("")

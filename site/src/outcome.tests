@@ -1,9 +1,4 @@
-import ./playgrounds { Place }
-import ./ride { ride_of }
-
-fn after(place: Place, queued: [Text]) -> Ride {
-  ride_of(playgrounds.at(place).course, queued) else panic("a word was refused")
-}
+import ./samples { after }
 
 test "a word wins the prize by reaching the branch, and not by its height" {
   ride = after(:garden, [])

@@ -1,9 +1,7 @@
-import ./swing { Swing }
-
-const short = Course { swing: Swing(2.0, 30), branch: 360, step_off: 60 }
+import ./samples { garden }
 
 test "each letter takes 600 ms, and she steps off when the last is over" {
-  var show = Performance(short)
+  var show = Performance(garden)
   show.add("BANANA")
   show.add("ANIMAL")
   show.advance(599)
@@ -17,7 +15,7 @@ test "each letter takes 600 ms, and she steps off when the last is over" {
 }
 
 test "time spent waiting for a word isn't counted" {
-  var show = Performance(short)
+  var show = Performance(garden)
   show.advance(5000)
   show.add("CAT")
   expect show.letters_done() == 0
@@ -27,7 +25,7 @@ test "time spent waiting for a word isn't counted" {
 }
 
 test "taking back a word rewinds her only if she had started it" {
-  var show = Performance(short)
+  var show = Performance(garden)
   for word in ["CAT", "MOON", "OWL"] { show.add(word) }
   show.advance(2000)
   show.keep_first(2)
@@ -38,7 +36,7 @@ test "taking back a word rewinds her only if she had started it" {
 
 test "removing a word rewinds her only if she had started it" {
   (before, after) = each((0, 0), (1799, 1799), (1800, 1800), (1801, 1800), (6000, 1800))
-  var show = Performance(short)
+  var show = Performance(garden)
   for word in ["CAT", "MOON", "OWL"] { show.add(word) }
   show.advance(before)
   show.remove(1)
@@ -48,7 +46,7 @@ test "removing a word rewinds her only if she had started it" {
 }
 
 test "the picture is given the letter that she's on, and the angle partway through it" {
-  var show = Performance(short)
+  var show = Performance(garden)
   expect show.now() is none and show.degrees() == 0.0
   show.add("CAT")
   show.add("EMU")

@@ -1,4 +1,5 @@
 import ./ride { ride_of }
+import ./samples { after }
 import ./words
 
 test "every playground can be finished in par with its own ideas" (place: Place) {
@@ -36,8 +37,7 @@ test "a word that the advice recommends helps on every beat" {
     (Place.hill, "SQUEAKY"),
   ] {
     expect at(place).advice.contains(word)
-    ride = ride_of(at(place).course, [word]) else panic("{word} was refused")
-    expect ride.beats().all(beat => beat.mark == :helps)
+    expect after(place, [word]).beats().all(beat => beat.mark == :helps)
   }
 }
 
@@ -67,13 +67,12 @@ test "each playground keeps the swing, the goals and the par that saved rides we
 
 test "she accepts a word that passes 90° only in the middle of a beat" {
   seaside = at(:seaside).course
-  ride = ride_of(seaside, spaced("IDEOLOGUE KALEIDOSCOPE ABILITY")) else panic("a word was refused")
+  ride = after(:seaside, spaced("IDEOLOGUE KALEIDOSCOPE ABILITY"))
   expect ride.beats().any(beat => seaside.swing.reach_during(beat.before.motion, beat.lean) > 910)
 }
 
 test "a gain that's too small to show hinders" {
-  ride = ride_of(at(:orchard).course, ["EVERYWHERE"]) else panic("the word was refused")
-  last = ride.beats()[9]
+  last = after(:orchard, ["EVERYWHERE"]).beats()[9]
   expect last.before.motion.height() == 153 and last.after.motion.height() == 153
   expect last.mark == :hinders
 }

@@ -47,7 +47,7 @@ test "near fits always begin within the first sixty rows" (leans: [Lean; 5]) {
   expect near_fits(signs[..4], Set()).is_empty() and fitting(signs, Set()).size < 60
 }
 
-// The rest is a slow model, written from the ticket's words, which goes word by word.
+// The rest is a slow model of the rules under "The list" in README.md, which goes word by word.
 fn pattern_of(word: Str) -> Text {
   word.bytes.map(letter => Text(if "AEIOU".has(letter) { "<" } else { ">" })).join("")
 }
