@@ -1,6 +1,7 @@
 import test_tabs { css, wait }
 import ./helpers {
-  choose, enter, height, marks, notice, open_game, queued, queued_words, wait_beats,
+  choose, enter, forecast_shown, goals_done, height, letter_now, marks, notice, open_game, queued,
+  queued_words, wait_beats,
 }
 
 with test_tabs
@@ -13,14 +14,14 @@ test "she performs a word at one letter a beat, and each is marked as she finish
   expect queued(tab) == ["MOON, M helps, O helps"] and height(tab) == "12°"
   wait(600ms)
   expect tab.texts(css(".tile.helps")) == ["M", "O"] and tab.texts(css(".tile.hinders")) == ["O"]
-  expect tab.texts(css(".tile.now")) == ["N"] and height(tab) == "6°"
+  expect letter_now(tab) == "N" and height(tab) == "6°"
 }
 
 test "the letter that takes the balloon helps, in the forecast and in the queue" {
   tab = open_game()
   choose(tab, "Village Green")
   tab.paste("Next word", "outdoors moonbeam")
-  expect tab.texts(css(".forecast")) == ["4 of 8 would help. Reaches the balloon. Ends at 45.3°."]
+  expect forecast_shown(tab) == "4 of 8 would help. Reaches the balloon. Ends at 45.3°."
   tab.press_in("Next word", "enter")
   wait_beats(16)
   expect marks(tab)[1] == "✕✓✕✓✕✓✓✕"
@@ -41,12 +42,12 @@ test "the goals are ticked off in turn" {
     == ["Reach the apple at 36°", "Step off: end a word at 6° or less"]
   tab.paste("Next word", "banana opera ")
   wait_beats(5)
-  expect tab.count(css(".goals .done")) == 0
+  expect goals_done(tab) == 0
   wait(600ms)
   expect tab.texts(css(".goals .current")) == ["Step off: end a word at 6° or less"]
-  expect tab.count(css(".goals .done")) == 1 and height(tab) == "36°"
+  expect goals_done(tab) == 1 and height(tab) == "36°"
   wait_beats(5)
-  expect tab.count(css(".goals .done")) == 2 and height(tab) == "6°"
+  expect goals_done(tab) == 2 and height(tab) == "6°"
 }
 
 test "a slow typist gets the same ride as a quick one" {

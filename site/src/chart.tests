@@ -1,10 +1,9 @@
-import test_tabs { BrowserTab, TestColor, css, role, wait }
-import ./helpers { choose, enter, open_game, openings, option, perform }
+import test_tabs { BrowserTab, TestColor, css, wait }
+import ./helpers { choose, enter, forecast_shown, open_game, option }
+import ./pictures { apple_color, helps_color, hinders_color, openings, perform }
 
 with test_tabs
 
-const green = TestColor { r: 35, g: 128, b: 63, a: 255 }
-const red = TestColor { r: 200, g: 50, b: 75, a: 255 }
 const rider_color = TestColor { r: 45, g: 42, b: 50, a: 255 }
 
 // In the garden, a beat is 30 pixels wide, and 60 pixels are 40.32°.
@@ -23,9 +22,9 @@ test "the wave passes through her angles, green where a letter helps and red whe
   wait(100ms)
 
   // She ends her beats at -6°, 12°, -18°, 12° and -18°, and only the second P hinders.
-  expect wave_color(tab, 1.5, 3.0) == green and wave_color(tab, 2.5, -3.0) == green
-  expect wave_color(tab, 3.5, -3.0) == red and wave_color(tab, 4.5, -3.0) == green
-  expect wave_color(tab, 2.0, 12.0) == green and wave_color(tab, 2.0, -12.0) != green
+  expect wave_color(tab, 1.5, 3.0) == helps_color and wave_color(tab, 2.5, -3.0) == helps_color
+  expect wave_color(tab, 3.5, -3.0) == hinders_color and wave_color(tab, 4.5, -3.0) == helps_color
+  expect wave_color(tab, 2.0, 12.0) == helps_color and wave_color(tab, 2.0, -12.0) != helps_color
 }
 
 // The top and bottom of the stripe between two rows, where `alpha` is that of a pixel inside it.
@@ -57,7 +56,7 @@ test "in every playground, the wave and the step-off band are to the scale of th
 
     for at, degrees in opening.halfway {
       seen = tab.color_at(css("#chart"), tile_x(at), 70.0 - degrees * scale)
-      expect seen == if opening.marks[at] == '+' { green } else { red }
+      expect seen == if opening.marks[at] == '+' { helps_color } else { hinders_color }
     }
 
     end_x = 14.0 + 30.0 * F64(opening.word.size)
@@ -75,7 +74,7 @@ test "the guide and the forecast follow what's typed" {
   expect advice(tab)
     == "Best next: forward, back, forward, back, forward, back, back, forward, back, forward, back."
   tab.type("Next word", "bananaop")
-  expect tab.texts(css(".forecast")) == ["8 of 8 would help. Reaches the apple. Ends at 24°."]
+  expect forecast_shown(tab) == "8 of 8 would help. Reaches the apple. Ends at 24°."
   expect tab.name_of(css("#chart")) == "Her swing, beat by beat. Best next: back, forward, back."
   tab.type("Next word", "bananaopera")
   expect tab.name_of(css("#chart")) == "Her swing, beat by beat. She could step off here."
@@ -97,8 +96,8 @@ test "the branch's line is at its angle, and each letter has its own mark under 
   enter(tab, "pumpkin")
   wait(100ms)
   expect row_has(tab, TestColor { r: 138, g: 90, b: 43, a: 255 }, 700.0, 16.0)
-  expect row_has(tab, green, 83.0, 170.0) and not row_has(tab, red, 83.0, 170.0)
-  expect row_has(tab, red, 113.0, 170.0) and not row_has(tab, green, 113.0, 170.0)
+  expect row_has(tab, helps_color, 83.0, 170.0) and not row_has(tab, hinders_color, 83.0, 170.0)
+  expect row_has(tab, hinders_color, 113.0, 170.0) and not row_has(tab, helps_color, 113.0, 170.0)
 }
 
 test "a word that's only typed has its wave and its marks too" {
@@ -107,17 +106,16 @@ test "a word that's only typed has its wave and its marks too" {
   wait(100ms)
 
   // A beat's wave begins with a dash. The second P hinders from -18°, and K helps from 12°.
-  expect row_has(tab, red, 105.0, 96.0) and row_has(tab, green, 135.0, 53.0)
-  expect row_has(tab, red, 113.0, 170.0) and row_has(tab, green, 143.0, 170.0)
+  expect row_has(tab, hinders_color, 105.0, 96.0) and row_has(tab, helps_color, 135.0, 53.0)
+  expect row_has(tab, hinders_color, 113.0, 170.0) and row_has(tab, helps_color, 143.0, 170.0)
 }
 
 test "the prize is on the wave where she first gets to the branch, and nowhere after" {
   tab = open_game()
   tab.paste("Next word", "banana opera ")
   wait(100ms)
-  apple = TestColor { r: 214, g: 33, b: 47, a: 255 }
-  expect wave_color(tab, 6.1, 36.0) == apple
-  expect wave_color(tab, 4.1, 24.0) != apple and wave_color(tab, 8.1, 24.0) != apple
+  expect wave_color(tab, 6.1, 36.0) == apple_color
+  expect wave_color(tab, 4.1, 24.0) != apple_color and wave_color(tab, 8.1, 24.0) != apple_color
 }
 
 // The middle of the tile under this column, while the chart starts at the first beat.
@@ -160,7 +158,7 @@ test "a player who copies the drawn signs is helped, and a screen reader is told
   spoken = signs.bytes.map(sign => if sign == '<' { "back" } else { "forward" }).join(", ")
   expect signs.size == 12 and advice(tab) == "Best next: {spoken}."
   tab.type("Next word", signs)
-  expect tab.texts(css(".forecast")) == ["12 of 12 would help. Ends at 51°."]
+  expect forecast_shown(tab) == "12 of 12 would help. Ends at 51°."
 }
 
 test "each tile has its own letter, whether it's queued or typed" {
@@ -197,10 +195,10 @@ test "the warning is drawn in red after the last letter, with room for it on a s
   wait(2s)
 
   // The last letter's column ends 141 pixels from the left, and the chart is 302 wide.
-  expect row_has(tab, red, 144.0, 130.0) and row_has(tab, red, 240.0, 130.0)
+  expect row_has(tab, hinders_color, 144.0, 130.0) and row_has(tab, hinders_color, 240.0, 130.0)
   tab.type("Next word", "carrot")
   wait(2s)
-  expect not row_has(tab, red, 240.0, 130.0)
+  expect not row_has(tab, hinders_color, 240.0, 130.0)
 }
 
 test "there are no signs after what's too high for her, until it's cleared" {
@@ -211,7 +209,7 @@ test "there are no signs after what's too high for her, until it's cleared" {
 
   // BABOON ends low enough, but goes too high on the way.
   tab.type("Next word", each("baboon", "lemon"))
-  expect tab.texts(css(".forecast")) == ["That's too high for her."]
+  expect forecast_shown(tab) == "That's too high for her."
   expect advice(tab) == "That's too high for her."
   tab.click("Clear")
   expect advice(tab) == before

@@ -1,19 +1,13 @@
 import random
 import test_tabs { BrowserTab, css, open_blank_tab, role, wait }
 import ./helpers {
-  choose, enter, height, listed, notice, open_game, option, outcomes, queued, queued_words,
-  search_in, stars_shown, title, wait_beats,
+  choose, enter, forecast_shown, goals_done, has_result, headings, height, letter_now, lines,
+  listed, marked_letters, notice, on_arrows, open_game, option, outcomes, queued, queued_words,
+  search_in, sentence, stars_shown, starting_like, title, wait_beats,
 }
 import ./samples { after }
 
 with test_tabs
-
-// The words that come before any near fits.
-fn starting_like(tab: BrowserTab) -> List<Text> {
-  tab.texts(css(".line:not(h3 ~ .line) .spelling"))
-}
-
-fn forecast_shown(tab: BrowserTab) -> Text { tab.texts(css(".forecast")).join("") }
 
 test "an idea is queued by a click, once" {
   tab = open_game()
@@ -36,7 +30,7 @@ test "pointing at a word tries it out, and leaving it goes back to what's typed"
   tab = open_game()
   tab.type("Next word", "pump")
   expect listed(tab) == ["PUMP", "PUMPING", "PUMPKIN", "PUMPKINS"]
-  expect tab.texts(css(".desk h3")) == ["4 words start like that"]
+  expect headings(tab) == ["4 words start like that"]
   tab.hover(option("PUMPKIN"))
   expect forecast_shown(tab) == "6 of 7 would help. Ends at 30°."
   tab.hover(css("h1"))
@@ -181,7 +175,7 @@ test "each idea shows what it would do after the queued words, however far she h
     == ["wins the apple, 36°", "wins the apple, 42°", "36°", "0°"]
 
   enter(tab, "banana")
-  expect tab.texts(css(".tile.now")) == ["B"]
+  expect letter_now(tab) == "B"
   expect outcomes(tab, ["BANANA", "ANIMAL", "OPERA", "TOMATO"])
     == ["used", "steps off at 0°", "steps off at 6°", "72°"]
 }
@@ -203,15 +197,6 @@ test "outcomes follow a reload, Take back and a change of playground, and end wi
   enter(tab, "animal")
   expect listed(tab).size == 12 and tab.count(css(".outcome")) == 0
   expect tab.count(role(:option, "BANANA")) == 1
-}
-
-fn headings(tab: BrowserTab) -> List<Text> { tab.texts(css(".desk h3")) }
-
-// Each row as it reads, as in "GNU 13.9° 5 more".
-fn lines(tab: BrowserTab) -> List<Text> { tab.texts(css(".line")) }
-
-fn on_arrows(tab: BrowserTab) -> List<Text> {
-  tab.texts(css("[role=option][aria-selected=true] .spelling"))
 }
 
 test "a search of signs has a row for each rhythm, sixty at a time" {
@@ -307,7 +292,7 @@ test "the list holds still while she performs" {
     expect (lines(tab), on_arrows(tab), tab.bounding_boxes(css(".line"))) == before
   }
 
-  expect tab.count(css(".tile.helps, .tile.hinders")) == 15
+  expect marked_letters(tab) == 15
 }
 
 test "near fits follow under their own heading, and count toward the sixty" {
@@ -339,7 +324,7 @@ test "Her signs replaces what's typed with the signs after the queued words" {
 
   tab.click(option("COURTEOUS"))
   wait_beats(20)
-  expect height(tab) == "63.1°" and tab.count(css(".goals .done")) == 1
+  expect height(tab) == "63.1°" and goals_done(tab) == 1
 }
 
 test "on a small phone, every row's word and outcome can be read whole" {
@@ -408,8 +393,6 @@ test "Her signs is disabled while she has no safe way" {
   expect tab.value("Next word").size == 12 and queued_words(tab) == ["AFTERNOON", "AIRMAIL"]
 }
 
-fn sentence(tab: BrowserTab) -> Text { tab.texts(css(".feedback p")).join("") }
-
 test "a used word in the field is said to be used, before Enter is pressed" {
   tab = search_in("Back Garden", "cat cat")
   expect sentence(tab) == "CAT has been used, and words can't be repeated." and notice(tab) == ""
@@ -462,16 +445,16 @@ test "whatever the list shows for a word is what happens once it's picked" {
   var dice = random.new(1), seen = Set<Text>()
   for _ in 0..14 {
     browse(tab, edit dice)
-    (before, goals_done) = (queued_words(tab), tab.count(css(".goals .done")))
+    (before, done_before) = (queued_words(tab), goals_done(tab))
     word = listed(tab)[dice.below(3)]
     caption = outcomes(tab, [word])[0]
     tab.click(option(word))
     wait_beats(word.size + 2)
 
     expect queued_words(tab) == before + [word]
-    expect caption == match tab.count(css(".goals .done")) {
+    expect caption == match goals_done(tab) {
       2 => "steps off at {height(tab)}"
-      1 if goals_done == 0 => "wins the sun hat, {height(tab)}"
+      1 if done_before == 0 => "wins the sun hat, {height(tab)}"
       else => height(tab)
     }
 
@@ -716,7 +699,7 @@ test "what was typed outlasts her stepping off, and isn't added to, but Try agai
   wait_beats(2)
   for key in ["c", "a", "t"] { tab.press_in("Next word", key) }
   wait_beats(10)
-  expect tab.count(css(".result")) == 1
+  expect has_result(tab)
   tab.press("s")
   if each(true, false) {
     tab.click("Take back")
@@ -728,7 +711,7 @@ test "what was typed outlasts her stepping off, and isn't added to, but Try agai
     expect tab.value("Next word") == ""
   }
 
-  expect stars_shown(tab)[0] == "★★★"
+  expect stars_shown(tab, :garden) == "★★★"
 }
 
 test "the arrows keep their word when the wheel scrolls the page with the pointer outside the list" {

@@ -1,8 +1,8 @@
 import random
-import test_tabs { BrowserTab, css, role, wait }
+import test_tabs { BrowserTab, wait }
 import ./helpers {
-  choose, enter, height, listed, marks, notice, open_game, option, queued_words, search_in,
-  stars_shown, title, wait_beats,
+  choose, enter, forecast_shown, has_result, height, letter_now, listed, marked_letters, marks,
+  notice, open_game, option, queued_words, search_in, stars_shown, title, wait_beats,
 }
 import ./ride { Ride, ride_of }
 
@@ -15,15 +15,15 @@ test "changing playground leaves the search and the refusal behind" {
   choose(tab, "Seaside")
   expect tab.value("Next word") == ""
   expect notice(tab) == ""
-  expect listed(tab)[0] == "LOLLIPOPS" and tab.count(css(".forecast")) == 0
+  expect listed(tab)[0] == "LOLLIPOPS" and forecast_shown(tab) == ""
 }
 
 test "changing playground leaves behind the word that was being tried out" {
   tab = open_game()
   tab.press("down")
-  expect tab.texts(css(".forecast")) == ["6 of 6 would help. Reaches the apple. Ends at 36°."]
+  expect forecast_shown(tab) == "6 of 6 would help. Reaches the apple. Ends at 36°."
   choose(tab, "Seaside")
-  expect tab.count(css(".forecast")) == 0
+  expect forecast_shown(tab) == ""
 }
 
 test "taking back clears the refusal, and starting over clears the search too" {
@@ -59,20 +59,20 @@ test "a winning ride that was left behind outlasts a reload, and scores once she
   expect title(tab) == "School Yard" and height(tab) == "41.6°" and marks(tab) == ["✓".repeat(9)]
   enter(tab, "fantastic")
   expect notice(tab) == "FANTASTIC has been used, and words can't be repeated."
-  expect stars_shown(tab)[0] == "☆☆☆"
+  expect stars_shown(tab, :garden) == "☆☆☆"
 
   choose(tab, "Back Garden")
-  expect tab.texts(css(".tile.now")) == ["B"] and marks(tab) == ["", ""]
+  expect letter_now(tab) == "B" and marks(tab) == ["", ""]
   wait_beats(11)
-  expect stars_shown(tab)[0] == "☆☆☆"
+  expect stars_shown(tab, :garden) == "☆☆☆"
   wait(600ms)
-  expect stars_shown(tab)[0] == "★★★" and tab.is_visible("Right on par!")
+  expect stars_shown(tab, :garden) == "★★★" and tab.is_visible("Right on par!")
 
   tab.reload()
   expect title(tab) == "School Yard" and queued_words(tab) == ["FANTASTIC"]
   expect tab.value("Next word") == ""
   choose(tab, "Back Garden")
-  expect queued_words(tab).is_empty() and stars_shown(tab)[0] == "★★★"
+  expect queued_words(tab).is_empty() and stars_shown(tab, :garden) == "★★★"
 }
 
 test "after a reload she takes up from the start of the word that she was on" {
@@ -81,17 +81,17 @@ test "after a reload she takes up from the start of the word that she was on" {
   tab.paste("Next word", "queueing dragonfly screeching ")
   tab.click("Take back")
   wait_beats(11)
-  expect tab.texts(css(".tile.now")) == ["G"]
+  expect letter_now(tab) == "G"
   first_marks = marks(tab)[0]
 
   tab.reload()
   expect title(tab) == "Midnight Oak" and queued_words(tab) == ["QUEUEING", "DRAGONFLY"]
   expect marks(tab) == [first_marks, ""] and first_marks.char_count() == 8
-  expect tab.texts(css(".tile.now")) == ["D"] and height(tab) == "31.4°"
+  expect letter_now(tab) == "D" and height(tab) == "31.4°"
   wait_beats(8)
-  expect tab.texts(css(".tile.now")) == ["Y"]
+  expect letter_now(tab) == "Y"
   wait(600ms)
-  expect tab.count(css(".tile.now")) == 0 and height(tab) == "54.6°"
+  expect letter_now(tab) == "" and height(tab) == "54.6°"
 
   tab.click("Start over")
   tab.reload()
@@ -156,8 +156,6 @@ fn Model.opening_place(self) -> Place {
   if not @visits[Int(@here)].queued.is_empty() { return @here }
   Place.all[@visits.find_where(visit => visit.fewest is none) else @visits.size]
 }
-
-fn marked_letters(tab: BrowserTab) -> Int { tab.count(css(".tile.helps, .tile.hinders")) }
 
 // Takes the step on the page and in the model, unless the page has no control for it just now.
 fn Model.take_step(edit self, tab: BrowserTab, step: Step) {
@@ -224,11 +222,10 @@ fn Model.expect_shown(self, tab: BrowserTab) {
   expect marks(tab).join("")
     == performed.map(beat => if beat.mark == :helps { "✓" } else { "✕" }).join("")
   expect marked_letters(tab) == visit.performed
-  expect tab.count(css(".result")) == if @is_off(visit) { 1 } else { 0 }
+  expect has_result(tab) == @is_off(visit)
 
-  shown = stars_shown(tab)
   for at, par in [2, 3] {
-    expect shown[at] == match @visits[at].fewest.map(fewest => fewest - par) {
+    expect stars_shown(tab, Place.all[at]) == match @visits[at].fewest.map(fewest => fewest - par) {
       none => "☆☆☆"
       some(over) => if over <= 0 { "★★★" } else if over <= 2 { "★★☆" } else { "★☆☆" }
     }
@@ -237,13 +234,15 @@ fn Model.expect_shown(self, tab: BrowserTab) {
 
 // Most words lead toward stepping off, or else a random player would never score. The others leave
 // her where she was if she's at rest, and so only spoil the score.
-fn Model.choose_step(self, roll: Int) -> Step {
+fn Model.choose_step(self, edit dice: random.Rng, removes_words: Bool) -> Step {
   (spare, useful) = if @here == :garden {
     ("MOON", ["BANANA", "OPERA"])
   } else {
     ("BANANA", ["CHIMPANZEE", "AQUARIUM"])
   }
 
+  // The rolls after the last of the other steps are removals.
+  roll = dice.below(if removes_words { 31 } else { 25 })
   match roll {
     0..=6 => :say(useful.first_where(word => not @visits[Int(@here)].queued.has(word)) else spare)
     7 => :say(spare)
@@ -258,13 +257,12 @@ fn Model.choose_step(self, roll: Int) -> Step {
   }
 }
 
-// Rolls of 25 and over remove a word.
-fn play_at_random(seed: u64, rolls: Int) {
+fn play_at_random(seed: u64, removes_words: Bool = false) {
   tab = open_game()
   tab.set_frame_rate(2)
   var model = Model {}, dice = random.new(seed)
   for _ in 0..60 {
-    model.take_step(tab, model.choose_step(dice.below(rolls)))
+    model.take_step(tab, model.choose_step(edit dice, removes_words))
     model.expect_shown(tab)
   }
 
@@ -273,12 +271,12 @@ fn play_at_random(seed: u64, rolls: Int) {
 
 test "rides and scores in two playgrounds agree with a plain model, whatever the player does" {
   set_time_limit(120s)
-  play_at_random(each(1, 2, 3), 25)
+  play_at_random(each(1, 2, 3))
 }
 
 test "rides and scores agree with the plain model when the player also removes words" {
   set_time_limit(120s)
-  play_at_random(each(1, 4), 31)
+  play_at_random(each(1, 4), removes_words: true)
 }
 
 test "a refusal goes at the next move, even one that changes nothing" {

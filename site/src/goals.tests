@@ -1,11 +1,11 @@
 import test_tabs { css }
-import ./helpers { choose, enter, height, open_game, wait_beats }
+import ./helpers { choose, enter, goals_done, height, open_game, title, wait_beats }
 
 with test_tabs
 
 test "each playground shows its own goals and par" {
   tab = open_game()
-  for (title, reach, step_off, par) in [
+  for (name, reach, step_off, par) in [
     ("School Yard", "kite at 40°", "6°", 3),
     ("Village Green", "balloon at 40°", "6°", 4),
     ("Seaside", "sun hat at 48°", "6°", 4),
@@ -15,8 +15,8 @@ test "each playground shows its own goals and par" {
     ("Midnight Oak", "star at 66°", "8°", 6),
     ("Back Garden", "apple at 36°", "6°", 2),
   ] {
-    choose(tab, title)
-    expect tab.texts(css(".desk h2")) == [title]
+    choose(tab, name)
+    expect title(tab) == name
     expect tab.texts(css(".goals li"))
       == ["Reach the {reach}", "Step off: end a word at {step_off} or less"]
     expect tab.texts(css(".queue h2")) == ["0 words Par {par}"]
@@ -27,6 +27,6 @@ test "being high enough on the backswing doesn't tick off the branch" {
   tab = open_game()
   enter(tab, "animal")
   wait_beats(6)
-  expect height(tab) == "36°" and tab.count(css(".goals .done")) == 0
+  expect height(tab) == "36°" and goals_done(tab) == 0
   expect tab.texts(css(".goals .current")) == ["Reach the apple at 36°"]
 }

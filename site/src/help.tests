@@ -1,5 +1,5 @@
 import test_tabs { css, role }
-import ./helpers { enter, open_game, search_in }
+import ./helpers { choose, enter, open_game, search_in }
 
 with test_tabs
 
@@ -16,7 +16,7 @@ test "a hint gives away one word at a time" {
 test "a hint in one playground doesn't give away the next" {
   tab = open_game()
   tab.click("Hint")
-  tab.click(css("[role=tab]", showing: "School Yard"))
+  choose(tab, "School Yard")
   expect tab.has_text(css(".advice p"), "This one waltzes.")
 }
 

@@ -1,4 +1,6 @@
+// What the page tests share: first what a player does, and then what the page shows.
 import test_tabs { BrowserTab, css, open_tab, role, wait }
+import ./playgrounds { Place }
 
 // Fewer frames make a ride quicker to test.
 pub fn open_game() -> BrowserTab {
@@ -21,25 +23,40 @@ pub fn enter(tab: BrowserTab, word: Str) {
   tab.press_in("Next word", "enter")
 }
 
-// The words in the list, and the target for one of them.
-pub fn listed(tab: BrowserTab) -> List<Text> { tab.texts(css("[role=option] .spelling")) }
-
-pub fn option(word: Str) -> Text { css("[role=option] .spelling", text: word) }
-
-// What the list shows beside each of these words. A screen reader has to be told the same.
-pub fn outcomes(tab: BrowserTab, chosen: [Text]) -> List<Text> {
-  (spelled, captions) = (listed(tab), tab.texts(css("[role=option] .outcome")))
-  expect captions.size == spelled.size
-  chosen.map(word => {
-    caption = captions[spelled.find(word) else panic("{word} isn't in the list")]
-    more = tab.texts(css("button[aria-label$=' more like {word}']"))
-    expect tab.count(role(:option, (["{word}, {caption}"] + more).join(", "))) == 1
-    caption
-  })
-}
-
 // Waits until she's partway through the letter after these.
 pub fn wait_beats(count: Int) { wait(600ms * count + 300ms) }
+
+// Queues the words, and expects her to have stepped off within three frames of their last beat.
+pub fn win(tab: BrowserTab, words: Str, frame_rate: Int = 10) {
+  tab.set_frame_rate(frame_rate)
+  tab.paste("Next word", "{words} ")
+  wait(600ms * words.replace(" ", "").size + 3s / frame_rate)
+  expect has_result(tab)
+}
+
+pub fn dismiss_warnings(tab: BrowserTab) {
+  while tab.count(role(:button, "Dismiss")) > 0 {
+    tab.press_in(css("[data-kind]:last-child [aria-label=Dismiss]"), "enter")
+  }
+}
+
+// The playground on show.
+pub fn title(tab: BrowserTab) -> Text { tab.texts(css(".desk h2")).join("") }
+
+// A playground's stars, as in "★★☆". A screen reader has to be told the same.
+pub fn stars_shown(tab: BrowserTab, place: Place) -> Text {
+  target = css("[role=tab]:nth-child({Int(place) + 1}) .stars")
+  shown = tab.texts(target).join("")
+  expect tab.name_of(target) == "{shown.replace("☆", "").char_count()} of 3 stars"
+  shown
+}
+
+pub fn height(tab: BrowserTab) -> Text { tab.texts(css(".height b")).join("") }
+
+// The first goal is the prize, and the second is stepping off.
+pub fn goals_done(tab: BrowserTab) -> Int { tab.count(css(".goals .done")) }
+
+pub fn has_result(tab: BrowserTab) -> Bool { tab.count(css(".result")) == 1 }
 
 // Each queued word, with the marks that it has so far, as in "CAT, C helps".
 pub fn queued(tab: BrowserTab) -> List<Text> { tab.texts(css(".queue li .sr-only")) }
@@ -58,98 +75,46 @@ pub fn marks(tab: BrowserTab) -> List<Text> {
   })
 }
 
-pub fn title(tab: BrowserTab) -> Text { tab.texts(css(".desk h2")).join("") }
+pub fn marked_letters(tab: BrowserTab) -> Int { tab.count(css(".tile.helps, .tile.hinders")) }
 
-// Each playground's stars, as in "★★☆".
-pub fn stars_shown(tab: BrowserTab) -> List<Text> { tab.texts(css("[role=tab] .stars")) }
+// The letter that she's on, which is empty while she waits.
+pub fn letter_now(tab: BrowserTab) -> Text { tab.texts(css(".tile.now")).join("") }
 
-pub fn height(tab: BrowserTab) -> Text { tab.texts(css(".height b")).join("") }
+// All that's said under the field. The next two are the parts for a refusal and for a forecast.
+pub fn sentence(tab: BrowserTab) -> Text { tab.texts(css(".feedback p")).join("") }
 
 pub fn notice(tab: BrowserTab) -> Text { tab.texts(css(".notice")).join("") }
 
-// A first word in a playground. `goals` are its branch and its height for stepping off, `halfway`
-// is her angle in the middle of each beat, and `end` is where the word leaves her, all in degrees.
-pub data Opening {
-  title: Text,
-  goals: (F64, F64),
-  word: Text,
-  marks: Text,
-  halfway: List<F64>,
-  end: F64,
+pub fn forecast_shown(tab: BrowserTab) -> Text { tab.texts(css(".forecast")).join("") }
+
+// The list's heading, and that of its near fits.
+pub fn headings(tab: BrowserTab) -> List<Text> { tab.texts(css(".desk h3")) }
+
+// Each row as it reads, as in "GNU 13.9° 5 more".
+pub fn lines(tab: BrowserTab) -> List<Text> { tab.texts(css(".line")) }
+
+// The words in the list, and the target for one of them.
+pub fn listed(tab: BrowserTab) -> List<Text> { tab.texts(css("[role=option] .spelling")) }
+
+pub fn option(word: Str) -> Text { css("[role=option] .spelling", text: word) }
+
+// The words that come before any near fits.
+pub fn starting_like(tab: BrowserTab) -> List<Text> {
+  tab.texts(css(".line:not(h3 ~ .line) .spelling"))
 }
 
-// These were worked out from the pendulum's formula, and not by the page's code.
-pub const openings: List<Opening> = [
-  Opening {
-    title: "Back Garden",
-    goals: (36.0, 6.0),
-    word: "PUMPKIN",
-    marks: "+++-+++",
-    halfway: [-3.0, 3.0, -3.0, -3.0, -3.0, 3.0, -3.0],
-    end: -30.0,
-  },
-  Opening {
-    title: "School Yard",
-    goals: (40.0, 6.0),
-    word: "ELEPHANT",
-    marks: "+++-++++",
-    halfway: [2.0, 4.0, -10.0, 10.0, -8.0, -10.0, 22.0, -20.0],
-    end: -30.0,
-  },
-  Opening {
-    title: "Village Green",
-    goals: (40.0, 6.0),
-    word: "PUMPKIN",
-    marks: "++-+++-",
-    halfway: [-1.2, -4.5, 4.5, -1.2, -12.5, -4.5, 15.8],
-    end: 12.0,
-  },
-  Opening {
-    title: "Seaside",
-    goals: (48.0, 6.0),
-    word: "OCTOPUS",
-    marks: "++-++++",
-    halfway: [2.1, 1.3, -10.9, 9.6, -2.1, -8.8, 18.8],
-    end: -8.8,
-  },
-  Opening {
-    title: "Autumn Orchard",
-    goals: (54.0, 6.0),
-    word: "HARVEST",
-    marks: "++-++-+",
-    halfway: [-1.6, -4.8, 7.7, -5.7, -12.2, 15.1, -1.6],
-    end: -18.5,
-  },
-  Opening {
-    title: "Riverbank",
-    goals: (60.0, 6.0),
-    word: "UPSTAIRS",
-    marks: "++++++++",
-    halfway: [1.0, 4.6, -3.1, -13.5, -10.2, 12.1, 22.7, -3.1],
-    end: -20.2,
-  },
-  Opening {
-    title: "Snowy Hill",
-    goals: (62.0, 7.0),
-    word: "ARMCHAIR",
-    marks: "+-++-++-",
-    halfway: [0.9, 4.8, -0.9, -12.1, -17.8, -10.4, 12.1, 27.3],
-    end: 22.8,
-  },
-  Opening {
-    title: "Midnight Oak",
-    goals: (66.0, 8.0),
-    word: "EIGHTHS",
-    marks: "++-++++",
-    halfway: [0.6, 5.2, 10.5, 5.9, -7.2, -21.0, -27.5],
-    end: -26.5,
-  },
-]
+pub fn on_arrows(tab: BrowserTab) -> List<Text> {
+  tab.texts(css("[role=option][aria-selected=true] .spelling"))
+}
 
-// Goes to the opening's playground, and waits until she has performed its word.
-pub fn perform(tab: BrowserTab, opening: Opening) {
-  tab.set_frame_rate(2)
-  choose(tab, opening.title)
-  enter(tab, opening.word)
-  wait_beats(opening.word.size + 2)
+// What the list shows beside each of these words. A screen reader has to be told the same.
+pub fn outcomes(tab: BrowserTab, chosen: [Text]) -> List<Text> {
+  (spelled, captions) = (listed(tab), tab.texts(css("[role=option] .outcome")))
+  expect captions.size == spelled.size
+  chosen.map(word => {
+    caption = captions[spelled.find(word) else panic("{word} isn't in the list")]
+    more = tab.texts(css("button[aria-label$=' more like {word}']"))
+    expect tab.count(role(:option, (["{word}, {caption}"] + more).join(", "))) == 1
+    caption
+  })
 }

@@ -1,14 +1,10 @@
-import test_tabs { BrowserTab, css, open_blank_tab, wait }
+import test_tabs { css, open_blank_tab, wait }
 import ./helpers {
-  enter, height, marks, notice, outcomes, queued, queued_words, search_in, stars_shown, title,
-  wait_beats,
+  enter, goals_done, has_result, height, letter_now, marks, notice, outcomes, queued, queued_words,
+  search_in, stars_shown, title, wait_beats,
 }
 
 with test_tabs
-
-fn letter_now(tab: BrowserTab) -> Text { tab.texts(css(".tile.now")).join("") }
-
-fn has_prize(tab: BrowserTab) -> Bool { tab.count(css(".goals .done")) > 0 }
 
 test "removing a word that she hasn't started leaves her undisturbed" {
   tab = search_in("Back Garden", "banana moon apple ")
@@ -30,7 +26,7 @@ test "removing a word that she has performed sends her back, and the later marks
   wait_beats(15)
   expect height(tab) == "18°" and marks(tab)[2] == "✓✓✓✓✓✓"
   tab.click("Remove CAT")
-  expect height(tab) == "36°" and has_prize(tab) and marks(tab) == ["✓✓✓✓✓✓", ""]
+  expect height(tab) == "36°" and goals_done(tab) == 1 and marks(tab) == ["✓✓✓✓✓✓", ""]
   expect outcomes(tab, ["CAT"]) == ["90°"]
   tab.click("Her signs")
   expect tab.value("Next word") == "<><><><><><"
@@ -41,38 +37,38 @@ test "removing a word that she has performed sends her back, and the later marks
 test "removing the word that won the prize puts the prize back" {
   tab = search_in("School Yard", "gnu fantastic pencil ")
   wait_beats(18)
-  expect has_prize(tab) and height(tab) == "63.5°"
+  expect goals_done(tab) == 1 and height(tab) == "63.5°"
   tab.click("Remove FANTASTIC")
-  expect not has_prize(tab) and height(tab) == "13.9°"
+  expect goals_done(tab) == 0 and height(tab) == "13.9°"
   wait_beats(6)
-  expect marks(tab)[1] == "✓✕✕✓✓✕" and height(tab) == "24°" and not has_prize(tab)
+  expect marks(tab)[1] == "✓✕✕✓✓✕" and height(tab) == "24°" and goals_done(tab) == 0
 }
 
 test "removing a word after she has stepped off can better the score, once she steps off again" {
   tab = search_in("Back Garden", "banana moon animal ")
   wait_beats(16)
-  expect stars_shown(tab)[0] == "★★☆" and tab.is_visible("1 over par")
+  expect stars_shown(tab, :garden) == "★★☆" and tab.is_visible("1 over par")
   tab.click("Remove MOON")
-  expect height(tab) == "36°" and tab.count(css(".result")) == 0
+  expect height(tab) == "36°" and not has_result(tab)
   wait_beats(5)
-  expect stars_shown(tab)[0] == "★★☆"
+  expect stars_shown(tab, :garden) == "★★☆"
   wait(600ms)
   expect tab.is_visible("She got the apple and stepped off in 2 words.")
-  expect stars_shown(tab)[0] == "★★★"
+  expect stars_shown(tab, :garden) == "★★★"
 }
 
 test "removing a word costs no score, and the ride comes back after a reload" {
   tab = search_in("Back Garden", "banana animal ")
   wait_beats(12)
-  expect stars_shown(tab)[0] == "★★★"
+  expect stars_shown(tab, :garden) == "★★★"
   tab.click("Remove BANANA")
   expect height(tab) == "0°" and letter_now(tab) == "A" and marks(tab) == [""]
   wait_beats(6)
-  expect height(tab) == "36°" and not has_prize(tab)
+  expect height(tab) == "36°" and goals_done(tab) == 0
 
   tab.reload()
   expect title(tab) == "Back Garden" and queued_words(tab) == ["ANIMAL"] and height(tab) == "36°"
-  expect stars_shown(tab)[0] == "★★★"
+  expect stars_shown(tab, :garden) == "★★★"
   tab.press_in("Remove ANIMAL", "enter")
   expect queued(tab).is_empty() and tab.is_focused("Next word")
 }
@@ -89,7 +85,7 @@ test "removing the word that she's on keeps what's typed, and is saved at once" 
   expect queued_words(tab) == ["SPRINGBOARD", "COURTEOUS"]
   expect letter_now(tab) == "C" and marks(tab)[1] == "" and height(tab) == "35.1°"
   wait_beats(9)
-  expect has_prize(tab) and height(tab) == "63.1°" and letter_now(tab) == ""
+  expect goals_done(tab) == 1 and height(tab) == "63.1°" and letter_now(tab) == ""
 }
 
 test "removing the last word is the same as Take back" {
@@ -122,10 +118,10 @@ test "a removal that would cost another word changes nothing, and says why" {
 test "the reason for a refusal shows after she has stepped off too" {
   tab = search_in("Back Garden", "banana cat lemon opera ")
   wait_beats(19)
-  expect tab.count(css(".result")) == 1
+  expect has_result(tab)
   tab.click("Remove CAT")
   expect tab.count(css("[data-kind=warning]"), showing: "CAT can't be removed") == 1
-  expect tab.count(css(".result")) == 1
+  expect has_result(tab)
 }
 
 test "the keyboard's focus goes to the next word's button, or the previous one's, or the field" {

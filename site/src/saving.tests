@@ -1,7 +1,8 @@
 import random
-import test_tabs { BrowserTab, css, open_blank_tab, role, wait }
+import test_tabs { BrowserTab, css, open_blank_tab, wait }
 import ./helpers {
-  choose, enter, height, marks, open_game, queued_words, stars_shown, title, wait_beats,
+  choose, dismiss_warnings, enter, height, marks, open_game, queued_words, stars_shown, title,
+  wait_beats, win,
 }
 import ./progress { Progress, stars }
 
@@ -22,7 +23,7 @@ fn open_with_school_ride(saved: Str) -> BrowserTab {
 test "a saved ride comes back as far as the first word that she'd refuse, and goes on from there" {
   tab = open_with_school_ride(`{"words":["FANTASTIC","FANTASTIC","PENCIL"],"words_done":0}`)
   expect title(tab) == "School Yard" and queued_words(tab) == ["FANTASTIC"]
-  expect stars_shown(tab)[0] == "★★★"
+  expect stars_shown(tab, :garden) == "★★★"
   wait_beats(10)
   tab.reload()
   expect marks(tab) == ["✓".repeat(9)]
@@ -33,7 +34,7 @@ test "a saved ride that can't be read costs no score and no other ride" {
     each("nonsense", `{"words":7}`, `{"words":["PENCIL"],"words_done":-1}`)
   )
   expect title(tab) == "School Yard" and queued_words(tab).is_empty()
-  expect stars_shown(tab)[0] == "★★★"
+  expect stars_shown(tab, :garden) == "★★★"
   choose(tab, "Seaside")
   expect queued_words(tab) == ["CORAL"]
 }
@@ -68,7 +69,7 @@ test "a ride that's being watched again doesn't come back, unless a word is take
   if takes_back { tab.click("Take back") }
   tab.reload()
   choose(tab, "Back Garden")
-  expect stars_shown(tab)[0] == "★★★"
+  expect stars_shown(tab, :garden) == "★★★"
   expect marks(tab).join(" ") == if takes_back { "✓✓✓✓✓✓" } else { "" }
 }
 
@@ -80,7 +81,7 @@ test "in one playground the later change wins, though the other window performs 
   expect one.is_visible("Right on par!")
   one.reload()
   expect title(one) == "Back Garden" and queued_words(one) == ["CAT"] and height(one) == "18°"
-  expect stars_shown(one)[0] == "★★★"
+  expect stars_shown(one, :garden) == "★★★"
 }
 
 test "a window that changes no words wipes out none" {
@@ -124,32 +125,14 @@ test "a ride whose score couldn't be saved comes back, and scores then" {
   wait_beats(4)
   tab.set_storage_full(false)
   tab.reload()
-  expect queued_words(tab) == ["BANANA", "OPERA"] and stars_shown(tab)[0] == "☆☆☆"
+  expect queued_words(tab) == ["BANANA", "OPERA"] and stars_shown(tab, :garden) == "☆☆☆"
   wait_beats(6)
-  expect stars_shown(tab)[0] == "★★★"
+  expect stars_shown(tab, :garden) == "★★★"
 }
 
 const school_par = "fantastic spaghetti important"
 
-// Queues the words, and waits until she has stepped off.
-fn win(tab: BrowserTab, words: Str) {
-  tab.set_frame_rate(2)
-  tab.paste("Next word", "{words} ")
-  wait_beats(words.replace(" ", "").size + 2)
-  expect tab.count(css(".result")) == 1
-}
-
 fn is_warning_of_score(tab: BrowserTab) -> Bool { tab.screen().contains("couldn't be saved") }
-
-fn dismiss_warnings(tab: BrowserTab) {
-  while tab.count(role(:button, "Dismiss")) > 0 {
-    is_toast = tab.count(css("[data-kind]")) > 0
-    tab.press_in(
-      if is_toast { css("[data-kind]:last-child [aria-label=Dismiss]") } else { "Dismiss" },
-      "enter",
-    )
-  }
-}
 
 // The first window's Back Garden score can't be saved. Then there's room, and that ride comes back
 // in a second window, where it scores.
@@ -163,7 +146,7 @@ fn fail_and_score_elsewhere() -> (BrowserTab, BrowserTab) {
   one.set_storage_full(false)
   other = open_game()
   wait_beats(13)
-  expect stars_shown(other)[0] == "★★★"
+  expect stars_shown(other, :garden) == "★★★"
   (one, other)
 }
 
@@ -172,45 +155,45 @@ test "a win is saved after a score that wasn't, though another window has saved 
   (one, other) = fail_and_score_elsewhere()
   other.close()
   one.click("Next playground")
-  win(one, school_par)
+  win(one, school_par, frame_rate: 2)
   expect not is_warning_of_score(one)
   one.click("Try again")
   one.reload()
-  expect stars_shown(one)[..2] == ["★★★", "★★★"]
+  expect window_stars(one) == [3, 3]
 }
 
 test "a window that couldn't save a score still shows, and keeps, another window's better one" {
   set_time_limit(120s)
   (one, other) = fail_and_score_elsewhere()
   other.click("Next playground")
-  win(other, school_par)
+  win(other, school_par, frame_rate: 2)
   other.close()
   one.click("Next playground")
-  win(one, "banana {school_par}")
+  win(one, "banana {school_par}", frame_rate: 2)
   expect one.texts(css(".result h3")) == ["1 over par"] and one.texts(css(".result dd"))[1] == "3"
-  expect stars_shown(one)[1] == "★★★"
+  expect stars_shown(one, :school) == "★★★"
   one.click("Try again")
   one.reload()
-  expect stars_shown(one)[..2] == ["★★★", "★★★"]
+  expect window_stars(one) == [3, 3]
 }
 
 test "each win that can't be saved gets a warning, and the next that can be saves them all" {
   set_time_limit(120s)
   tab = open_game()
   tab.set_storage_full(true)
-  win(tab, "banana animal")
+  win(tab, "banana animal", frame_rate: 2)
   expect is_warning_of_score(tab)
   dismiss_warnings(tab)
   tab.click("Next playground")
   expect not is_warning_of_score(tab)
-  win(tab, school_par)
+  win(tab, school_par, frame_rate: 2)
   expect is_warning_of_score(tab)
   tab.set_storage_full(false)
   tab.click("Try again")
-  win(tab, "banana {school_par}")
+  win(tab, "banana {school_par}", frame_rate: 2)
   expect not is_warning_of_score(tab)
   tab.reload()
-  expect stars_shown(tab)[..2] == ["★★★", "★★★"]
+  expect window_stars(tab) == [3, 3]
 }
 
 // Rides that earn three stars, two and one, in the first two playgrounds.
@@ -225,6 +208,11 @@ fn saved_stars(tab: BrowserTab) -> List<Int> {
   Place.all[..2].map(place => {
     best.fewest(place).map(fewest => stars(fewest, playgrounds.at(place).par())) else 0
   })
+}
+
+// The stars that this window shows there.
+fn window_stars(tab: BrowserTab) -> List<Int> {
+  Place.all[..2].map(place => stars_shown(tab, place).replace("☆", "").char_count())
 }
 
 fn most_stars(one: [Int], other: [Int]) -> List<Int> {
@@ -258,7 +246,7 @@ test "whatever two windows win and whenever storage is full, stars are saved or 
     earned = 1 + dice.below(1 + round / 4)
     choose(tab, playgrounds.at(Place.all[place]).title)
     clear_ride(tab)
-    win(tab, winners[place][3 - earned])
+    win(tab, winners[place][3 - earned], frame_rate: 2)
     won[window][place] = max(won[window][place], earned)
     ever = most_stars(ever, won[window])
 
@@ -267,10 +255,7 @@ test "whatever two windows win and whenever storage is full, stars are saved or 
     expect is_full or is_all_saved
     expect is_warning_of_score(tab) == not is_all_saved
     expect most_stars(saved, before) == saved and most_stars(saved, ever) == ever
-    for at, other in tabs {
-      expect stars_shown(other)[..2].map(shown => shown.replace("☆", "").char_count())
-        == most_stars(saved, won[at])
-    }
+    for at, other in tabs { expect window_stars(other) == most_stars(saved, won[at]) }
   }
 }
 
@@ -285,14 +270,14 @@ test "no score is lost when two windows save without having heard of each other'
 
   win(tab, "banana opera")
   if not is_theirs_first { tab.store(:local, "pumping-the-swing", theirs) }
-  expect saved_stars(tab) == [3, 3] and stars_shown(tab)[..2] == ["★★★", "★★★"]
+  expect saved_stars(tab) == [3, 3] and window_stars(tab) == [3, 3]
 }
 
 test "scores that are cleared while the page is open stay cleared" {
   tab = open_game()
   win(tab, "banana opera")
   tab.store(:local, "pumping-the-swing", none)
-  expect stars_shown(tab)[0] == "☆☆☆" and tab.stored(:local, "pumping-the-swing") is none
+  expect stars_shown(tab, :garden) == "☆☆☆" and tab.stored(:local, "pumping-the-swing") is none
 }
 
 test "a win is saved though the scores were cleared without this window's hearing of it" {
@@ -301,7 +286,7 @@ test "a win is saved though the scores were cleared without this window's hearin
   tab.store(:local, "pumping-the-swing", none, is_heard: false)
   tab.click("Next playground")
   win(tab, "chimpanzee aquarium")
-  expect saved_stars(tab) == [0, 3] and stars_shown(tab)[..2] == ["☆☆☆", "★★★"]
+  expect saved_stars(tab) == [0, 3] and window_stars(tab) == [0, 3]
 }
 
 test "the warning stays for as long as the score is unsaved" {

@@ -1,5 +1,6 @@
 import test_tabs { BrowserTab, TestColor, css, wait }
-import ./helpers { enter, open_game, openings, perform, wait_beats }
+import ./helpers { enter, open_game, wait_beats }
+import ./pictures { apple_color, helps_color, hinders_color, openings, perform }
 
 with test_tabs
 
@@ -87,8 +88,6 @@ test "she leans back on a vowel and forward on a consonant" {
   expect has_head_at(tab, -62.0) and not has_head_at(tab, 30.0)
 }
 
-const apple_color = TestColor { r: 214, g: 33, b: 47, a: 255 }
-
 test "the apple hangs on its branch until she reaches it, and goes back if she starts over" {
   tab = open_game()
   enter(tab, "banana")
@@ -114,18 +113,14 @@ test "the apple is still on its branch when she's a few degrees short of it" {
   expect color(tab, 190.0, -151.0) != apple_color
 }
 
-const cross_color = TestColor { r: 200, g: 50, b: 75, a: 255 }
-
 test "her speech balloon has a cross on a letter that hinders" {
   tab = open_game()
   enter(tab, "moon")
 
   // Near the end of N, she's leaning forward and the swing is almost straight down.
   wait(2350ms)
-  expect 10.any_below(step => color(tab, 4.0 + F64(step), -209.5) == cross_color)
+  expect 10.any_below(step => color(tab, 4.0 + F64(step), -209.5) == hinders_color)
 }
-
-const tick_color = TestColor { r: 35, g: 128, b: 63, a: 255 }
 
 test "her speech balloon has a tick on a letter that helps" {
   tab = open_game()
@@ -133,8 +128,8 @@ test "her speech balloon has a tick on a letter that helps" {
 
   // Near the end of L, she's just where she was on that N.
   wait(7150ms)
-  expect 14.any_below(step => color(tab, F64(step), -209.5) == tick_color)
-  expect not 14.any_below(step => color(tab, F64(step), -209.5) == cross_color)
+  expect 14.any_below(step => color(tab, F64(step), -209.5) == helps_color)
+  expect not 14.any_below(step => color(tab, F64(step), -209.5) == hinders_color)
 }
 
 // How many white strokes a level line crosses, a little above the middle of her letter.

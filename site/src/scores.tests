@@ -1,36 +1,31 @@
-import test_tabs { BrowserTab, css, open_blank_tab, role, wait }
-import ./helpers { choose, enter, height, marks, open_game, queued, queued_words, wait_beats }
+import test_tabs { css, open_blank_tab, wait }
+import ./helpers {
+  choose, enter, goals_done, height, marks, open_game, queued, queued_words, stars_shown, title,
+  wait_beats, win,
+}
 
 with test_tabs
 
-fn play(tab: BrowserTab, words: Str) {
-  tab.paste("Next word", "{words} ")
-  wait_beats(words.replace(" ", "").size)
-}
-
-fn garden_stars(tab: BrowserTab) -> Text { tab.name_of(css("[role=tab]:first-child .stars")) }
-
 test "a finished ride is scored, and the next visit starts at the next playground" {
   tab = open_game()
-  play(tab, "moon banana animal")
+  win(tab, "moon banana animal")
   expect tab.texts(css(".result h3")) == ["1 over par"]
   expect tab.is_visible("She got the apple and stepped off in 3 words.")
   expect tab.texts(css(".result dd")) == ["2", "3", "14 of 16"]
-  expect garden_stars(tab) == "2 of 3 stars"
+  expect stars_shown(tab, :garden) == "★★☆"
   tab.reload()
-  expect tab.texts(css(".desk h2")) == ["School Yard"] and garden_stars(tab) == "2 of 3 stars"
+  expect title(tab) == "School Yard" and stars_shown(tab, :garden) == "★★☆"
 }
 
 test "a worse ride doesn't spoil the best" {
   tab = open_game()
-  play(tab, "banana opera")
+  win(tab, "banana opera")
   expect tab.texts(css(".result h3")) == ["Right on par!"]
   tab.click("Try again")
   expect queued(tab).is_empty() and tab.is_focused("Next word")
-  play(tab, "cat emu opera")
+  win(tab, "cat emu opera")
   expect tab.texts(css(".result dd")) == ["2", "2", "11 of 11"]
-  expect tab.name_of(css(".result .stars")) == "2 of 3 stars"
-    and garden_stars(tab) == "3 of 3 stars"
+  expect tab.name_of(css(".result .stars")) == "2 of 3 stars" and stars_shown(tab, :garden) == "★★★"
 }
 
 test "a ride that's taken back before she steps off earns nothing" {
@@ -39,12 +34,12 @@ test "a ride that's taken back before she steps off earns nothing" {
   wait_beats(10)
   tab.click("Take back")
   wait_beats(2)
-  expect garden_stars(tab) == "0 of 3 stars" and height(tab) == "36°"
+  expect stars_shown(tab, :garden) == "☆☆☆" and height(tab) == "36°"
 }
 
 test "a ride can be watched again, and then leads on to the next playground" {
   tab = open_game()
-  play(tab, "banana opera")
+  win(tab, "banana opera")
   tab.click("Watch again")
   wait_beats(2)
   expect height(tab) == "12°" and queued_words(tab) == ["BANANA", "OPERA"]
@@ -52,7 +47,7 @@ test "a ride can be watched again, and then leads on to the next playground" {
   tab.click("Next playground")
   expect tab.texts(css(".goals .current")) == ["Reach the kite at 40°"]
     and tab.is_focused("Next word")
-  play(tab, "chimpanzee aquarium")
+  win(tab, "chimpanzee aquarium")
   expect tab.texts(css(".result h3")) == ["1 under par!"]
 }
 
@@ -95,7 +90,7 @@ test "saved scores that are damaged or made up are ignored" {
   tab = open_blank_tab()
   tab.store(:local, "pumping-the-swing", each("not json", `{"best":{"garden":["BANANA"]}}`))
   tab.visit("/")
-  expect tab.texts(css(".desk h2")) == ["Back Garden"] and garden_stars(tab) == "0 of 3 stars"
+  expect title(tab) == "Back Garden" and stars_shown(tab, :garden) == "☆☆☆"
 }
 
 // The garden's ride is three over par, the school's is one over, and the rest are at par or under.
@@ -116,25 +111,25 @@ test "rides that were saved on an earlier visit keep their stars, in every playg
   tab = open_blank_tab()
   tab.store(:local, "pumping-the-swing", saved_everywhere)
   tab.visit("/")
-  expect tab.texts(css("[role=tab] .stars"))
+  expect Place.all.map(place => stars_shown(tab, place))
     == ["★☆☆", "★★☆", "★★★", "★★★", "★★★", "★★★", "★★★", "★★★"]
 
   // With nothing left to finish, the page opens at the first.
-  expect tab.texts(css(".desk h2")) == ["Back Garden"]
+  expect title(tab) == "Back Garden"
 }
 
 test "two windows that finish at once keep both scores" {
   (one, other) = (open_game(), open_game())
   choose(other, "School Yard")
   other.paste("Next word", "chimpanzee aquarium ")
-  play(one, "moon banana noon opera")
+  win(one, "moon banana noon opera")
   one.reload()
-  expect one.texts(css(".desk h2")) == ["Village Green"]
+  expect title(one) == "Village Green"
 }
 
 test "a result is copied as marks, with a line for each word" {
   tab = open_game()
-  play(tab, "moon banana opera")
+  win(tab, "moon banana opera")
   tab.click("Copy result")
   expect tab.copied()
     == "Pumping the Swing: Back Garden in 3 words, par 2\n🟩🟩🟥🟥\n🟩🟩🟩🟩🟩🟩\n🟩🟩🟩🟩🟩"
@@ -147,9 +142,9 @@ test "the letter that takes the pear is counted and copied as helping, though he
   choose(tab, "Autumn Orchard")
   tab.paste("Next word", "afternoon harvest wheelbarrow greenhouse ")
   wait_beats(14)
-  expect height(tab) == "59°" and tab.count(css(".goals .done")) == 0
+  expect height(tab) == "59°" and goals_done(tab) == 0
   wait(600ms)
-  expect height(tab) == "55.2°" and tab.count(css(".goals .done")) == 1
+  expect height(tab) == "55.2°" and goals_done(tab) == 1
   wait_beats(22)
   expect marks(tab)[1] == "✓✓✓✓✓✓✕"
   expect tab.name_of(css(".result .stars")) == "3 of 3 stars"
