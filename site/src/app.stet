@@ -1,17 +1,19 @@
 import widgets/tabs
 import widgets/toasts
 import ./chart { Chart }
+import ./field
 import ./finder { Finder }
 import ./game
 import ./goals { Goals }
 import ./help { Advice, HelpButton }
+import ./moves
 import ./queue { Queue }
 import ./scene { Scene }
 import ./scores { PlaygroundTabs, Result }
 import ./sound { SoundButton }
 import ./words
 
-task begin { finder.offer_field() }
+task begin { field.offer_focus() }
 
 view Page() {
   <main class="game light" on.keydown={type_anywhere(event)}>
@@ -56,6 +58,6 @@ fn type_anywhere(key: KeyEvent) {
   if key.in_text_field or is_shortcut or key.key.size != 1 or game.has_stepped_off { return }
   if words.tidy(key.key).is_empty() { return }
   key.prevent_default()
-  game.type_text(game.search + key.key)
-  Window.focus("word")
+  moves.make(:type_in(field.text + key.key))
+  field.focus()
 }

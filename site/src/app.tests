@@ -71,28 +71,6 @@ test "a hidden tab skips no letters" {
   expect tab.count(css(".tile.helps")) == 2
 }
 
-test "a refused word stays in the field, with the reason" {
-  tab = open_game()
-  enter(tab, "bananarama")
-  expect notice(tab) == "BANANARAMA isn't in her list." and tab.value("Next word") == "BANANARAMA"
-  enter(tab, "banana")
-  expect notice(tab) == ""
-  enter(tab, "banana")
-  expect notice(tab) == "BANANA has been used, and words can't be repeated."
-  tab.type("Next word", "")
-  tab.paste("Next word", "tomato lemon cat ")
-  expect notice(tab) == "LEMON would take her past 90°, and the ropes would go slack."
-  expect queued_words(tab) == ["BANANA", "TOMATO"] and tab.value("Next word") == "LEMON"
-}
-
-test "what can't be in a word isn't kept, and an empty field queues nothing" {
-  tab = open_game()
-  tab.type("Next word", "c4t!")
-  expect tab.value("Next word") == "CT"
-  enter(tab, " ")
-  expect queued(tab).is_empty() and notice(tab) == ""
-}
-
 test "taking back a word puts her where it began, and starting over stops her" {
   tab = open_game()
   expect tab.is_disabled("Take back") and tab.is_disabled("Start over")

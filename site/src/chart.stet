@@ -10,6 +10,7 @@ import ./performance { beat_ms }
 import ./playgrounds { Playground }
 import ./prizes
 import ./swing { Tenths, degrees }
+import ./tryout
 import ./words
 
 const margin = 14.0
@@ -26,7 +27,7 @@ fn queued_columns() -> List<Column> {
   game.current.turns.flat_map(turn => spelled(:queued, turn.word, turn.beats))
 }
 
-fn draft_columns() -> List<Column> { spelled(:draft, game.draft, game.draft_beats) }
+fn draft_columns() -> List<Column> { spelled(:draft, tryout.draft, tryout.draft_beats) }
 
 fn spelled(kind: Kind, word: Str, beats: [Beat]) -> List<Column> {
   List.filled_by(word.size, at => Column {
@@ -38,7 +39,7 @@ fn spelled(kind: Kind, word: Str, beats: [Beat]) -> List<Column> {
 }
 
 fn guide_columns() -> List<Column> {
-  :signs(beats) = game.guidance else return []
+  :signs(beats) = tryout.guidance else return []
   beats.map(beat => Column { kind: :guide, label: words.sign_of(beat.lean), beat })
 }
 
@@ -75,11 +76,11 @@ fn wanted_camera(width: F64, height: F64) -> Camera {
   }
 
   // The warning that there's no safe way has to be seen whole.
-  spare_columns = if game.guidance == :no_safe_way { 7 } else { 3 }
-  focus = if game.draft.is_empty() {
+  spare_columns = if tryout.guidance == :no_safe_way { 7 } else { 3 }
+  focus = if tryout.draft.is_empty() {
     beats_played() + 12.0
   } else {
-    F64(game.beats.size + max(game.draft.size + spare_columns, 12))
+    F64(game.beats.size + max(tryout.draft.size + spare_columns, 12))
   }
 
   Camera { first: max(focus - room / usual_step, 0.0), step: usual_step, range, width, height }
@@ -95,7 +96,7 @@ fn Camera.approach(self, wanted: Camera, seconds: F64) -> Camera {
 }
 
 pub view Chart() {
-  live advice: Text = match game.guidance {
+  live advice: Text = match tryout.guidance {
     :signs(beats) => "Best next: {beats.map(beat => Text(beat.lean.name)).join(", ")}."
     :step_off => "She could step off here."
     :too_high => "That's too high for her."
@@ -203,10 +204,10 @@ fn draw_targets(pen: Pen, camera: Camera) {
 }
 
 fn draw_labels(pen: Pen, camera: Camera) {
-  under = point(camera.x(F64(game.beats.size + game.draft.size)) + 3.0, camera.floor() + 40.0)
-  if game.guidance is :signs(_) {
+  under = point(camera.x(F64(game.beats.size + tryout.draft.size)) + 3.0, camera.floor() + 40.0)
+  if tryout.guidance is :signs(_) {
     write(pen, "#756b58", "the rhythm she needs next", under, 11.0, align: :left)
-  } else if game.guidance == :no_safe_way {
+  } else if tryout.guidance == :no_safe_way {
     write(pen, ink.mark_color(:hinders), "no safe way from here", under, 11.0, align: :left)
   }
 

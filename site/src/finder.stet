@@ -2,20 +2,19 @@
 import browser
 import icons { Icon }
 import widgets/combobox
+import ./field
 import ./forecast
 import ./game
+import ./moves
 import ./outcome { outcome_of }
+import ./refusals
 import ./rhythm { Lean, lean_of }
 import ./rows { Row }
+import ./tryout
 import ./wheel
 import ./words
 
 const page_size = 60
-
-// On a phone, focusing the field would bring up a keyboard over the swing.
-pub fn offer_field() {
-  if not Window.matches_media("(pointer: coarse)") { Window.focus("word") }
-}
 
 pub view Finder() {
   var shown_count = page_size
@@ -25,19 +24,19 @@ pub view Finder() {
   var opened = List<Text>()
 
   live used = game.current.words()
-  live is_by_rhythm = rows.is_all_signs(game.search)
+  live is_by_rhythm = rows.is_all_signs(field.text)
   live found: List<Row> = if @is_by_rhythm {
-    rows.fitting(game.search, Set.of(@used))
-  } else if game.search.is_empty() {
+    rows.fitting(field.text, Set.of(@used))
+  } else if field.text.is_empty() {
     game.playground.ideas.map(rows.alone)
   } else {
-    words.matching(game.search).map(rows.alone)
+    words.matching(field.text).map(rows.alone)
   }
 
-  live near: List<Row> = if @is_by_rhythm { rows.near_fits(game.search, Set.of(@used)) } else { [] }
+  live near: List<Row> = if @is_by_rhythm { rows.near_fits(field.text, Set.of(@used)) } else { [] }
   live shown: List<Row> = (@found + @near).first_items(@shown_count)
   live offered = @shown.flat_map(row => row.on_offer(@opened.has(row.shown)))
-  live list = combobox.choices(@offered, disabled: @used, on.pick: game.queue(value))
+  live list = combobox.choices(@offered, disabled: @used, on.pick: moves.make(:pick(value)))
   live active: Text? = if @list.active is some(at) and @list.is_open {
     @offered.get(at)
   } else {
@@ -49,11 +48,11 @@ pub view Finder() {
   task try_out {
     restart on @hovered, @active
 
-    game.try_out(@active else @hovered)
+    tryout.try_out(@active else @hovered)
   }
 
   task begin_again {
-    restart on game.search, game.current
+    restart on field.text, game.current
 
     @shown_count = page_size
     @hovered = none
@@ -110,13 +109,15 @@ pub view Finder() {
   fn press(key: KeyEvent) {
     if key.key is "ArrowDown" | "ArrowUp" { @hovered = none }
     if key.key == "Escape" { @list.close() }
-    if retrace_by_key(key) or toggle_by_key(key) or @list.press(key) { return }
-    if key.key == "Backspace" and game.search.is_empty() and not key.repeat { game.take_back() }
+    if undo_or_redo_by_key(key) or toggle_by_key(key) or @list.press(key) { return }
+    if key.key == "Backspace" and field.text.is_empty() and not key.repeat {
+      moves.make(:take_back)
+    }
   }
 
-  <form on.submit={game.submit()}>
+  <form on.submit={moves.make(:submit)}>
     <input
-      id="word"
+      id={field.id}
       role="combobox"
       aria-label="Next word"
       aria-expanded="true"
@@ -126,19 +127,19 @@ pub view Finder() {
       autocomplete="off"
       autocapitalize="characters"
       spellcheck="false"
-      value={game.search}
+      value={field.text}
       on.input={
         // A browser's menu has Undo and Redo too.
         match event.input_type {
-          "historyUndo" => retrace(:undo)
-          "historyRedo" => retrace(:redo)
-          else => game.type_text(value)
+          "historyUndo" => moves.make(:undo)
+          "historyRedo" => moves.make(:redo)
+          else => moves.make(:type_in(value))
         }
       }
       on.keydown={press(event)}
       on.blur={@list.close()}
     />
-    <button class="primary" disabled={game.search.is_empty()}>"Queue"</button>
+    <button class="primary" disabled={field.text.is_empty()}>"Queue"</button>
   </form>
   <RhythmKeys/>
   <Feedback/>
@@ -194,11 +195,11 @@ pub view Finder() {
 }
 
 // The browser sends no input for these keys unless its own record has a step to take.
-fn retrace_by_key(key: KeyEvent) -> Bool {
+fn undo_or_redo_by_key(key: KeyEvent) -> Bool {
   if key.alt or not (key.ctrl or key.meta) { return false }
   match key.key.lower_ascii() {
-    "z" => retrace(if key.shift { :redo } else { :undo })
-    "y" if key.ctrl => retrace(:redo)
+    "z" => moves.make(if key.shift { :redo } else { :undo })
+    "y" if key.ctrl => moves.make(:redo)
     else => return false
   }
 
@@ -206,22 +207,15 @@ fn retrace_by_key(key: KeyEvent) -> Bool {
   true
 }
 
-fn retrace(way: game.Retrace) {
-  before = copy game.search
-  if game.retrace(way) {
-    Window.place_caret("word", words.up_to_change(before, game.search))
-  }
-}
-
 fn heading(found: [Row]) -> Text {
-  if game.search.is_empty() {
+  if field.text.is_empty() {
     return "Ideas, from her list of {words.all.size.with_commas()} words"
   }
 
   if found.is_empty() { return "No word in her list starts like that" }
   verb = if found.size == 1 { "starts" } else { "start" }
   counted = found.sum(row => row.words.size).with_noun("word")
-  if rows.is_all_signs(game.search) {
+  if rows.is_all_signs(field.text) {
     "{found.size.with_noun("rhythm")} {verb} like that ({counted})"
   } else {
     "{counted} {verb} like that"
@@ -238,7 +232,7 @@ view RhythmKeys() {
         <button
           class="small {lean.name}"
           on.mousedown.prevent={}
-          on.click={game.type_text(game.search + words.sign_of(lean))}
+          on.click={moves.make(:type_in(field.text + words.sign_of(lean)))}
         >
           if lean == :back { "< any vowel" } else { "> any consonant" }
         </button>
@@ -251,17 +245,17 @@ view RhythmKeys() {
         class="small signs"
         disabled={@signs.is_empty()}
         on.click={
-          game.type_text(@signs)
-          if not event.touch and not event.pen { offer_field() }
+          moves.make(:type_in(@signs))
+          if not event.touch and not event.pen { field.offer_focus() }
         }
       >
         "Her signs"
       </button>
       <button
         class="small ghost"
-        disabled={game.search.is_empty()}
+        disabled={field.text.is_empty()}
         on.mousedown.prevent={}
-        on.click={game.type_text("")}
+        on.click={moves.make(:type_in(""))}
       >
         "Clear"
       </button>
@@ -271,20 +265,22 @@ view RhythmKeys() {
 
 view Feedback() {
   <div class="feedback">
-    <p class="notice" role="alert">{game.notice}</p>
-    if game.is_overlong {
+    <p class="notice" role="alert">{moves.notice}</p>
+    if field.is_overlong {
       <p>"Her longest words have twelve letters."</p>
-    } else if game.notice.is_empty() {
+    } else if moves.notice.is_empty() {
       if game.current.is_finished() {
         <p>"That will do it. She'll step off when she gets to the end."</p>
-      } else if game.draft.is_empty() and game.guidance == :no_safe_way {
+      } else if tryout.draft.is_empty() and tryout.guidance == :no_safe_way {
         <p>"She has no safe way from here, so take back a word."</p>
-      } else if game.draft.is_empty() {
+      } else if tryout.draft.is_empty() {
         <p class="muted">"Type a word, or copy the signs from the chart to find one that fits."</p>
-      } else if game.current.has_used(game.draft) {
-        <p>{game.explain(:repeated, game.draft)}</p>
+      } else if game.current.has_used(tryout.draft) {
+        <p>{refusals.explain(:repeated, tryout.draft)}</p>
       } else {
-        <p class="forecast">{forecast.describe(game.current, game.draft, game.playground.prize)}</p>
+        <p class="forecast">
+          {forecast.describe(game.current, tryout.draft, game.playground.prize)}
+        </p>
       }
     }
   </div>
@@ -300,12 +296,12 @@ view Option(word: Str, more: Int, ...div) {
     data-word={word}
     aria-label={spoken(word, @caption, more)}
     aria-disabled={game.current.has_used(word)}
-    on.click={game.queue(word)}
+    on.click={moves.make(:pick(word))}
     on.keydown={
       if event.key is not "Enter" | " " { return }
       event.prevent_default()
-      game.queue(word)
-      Window.focus("word")
+      moves.make(:pick(word))
+      field.focus()
     }
     ...
   >

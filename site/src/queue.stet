@@ -1,6 +1,8 @@
 // The words that have been queued, with a mark on each letter that she has performed.
 import icons { Icon }
+import ./field
 import ./game
+import ./moves
 import ./ride { Turn }
 
 pub view Queue() {
@@ -9,11 +11,11 @@ pub view Queue() {
   <section class="queue" aria-label="Her words">
     <header>
       <h2>"{@turns.size.with_noun("word")} " <small>"Par {game.playground.par()}"</small></h2>
-      <button class="ghost small" disabled={@turns.is_empty()} on.click={game.take_back()}>
+      <button class="ghost small" disabled={@turns.is_empty()} on.click={moves.make(:take_back)}>
         <Icon name={icons.undo_2}/>
         "Take back"
       </button>
-      <button class="ghost small" disabled={@turns.is_empty()} on.click={game.start_over()}>
+      <button class="ghost small" disabled={@turns.is_empty()} on.click={moves.make(:start_over)}>
         <Icon name={icons.rotate_ccw}/>
         "Start over"
       </button>
@@ -36,9 +38,12 @@ pub view Queue() {
 // Only the keyboard moves the focus on. After a tap the field would bring up a phone's keyboard,
 // and after a click the next Enter would remove another word.
 fn remove(at: Size, is_by_keyboard: Bool) {
-  if not game.remove(at) or not is_by_keyboard { return }
+  count = game.current.turns.size
+  moves.make(:remove(at))
+  is_removed = game.current.turns.size < count
+  if not is_removed or not is_by_keyboard { return }
   neighbor = game.current.turns.get(at) else game.current.turns.last()
-  Window.focus(if neighbor is some(turn) { button_id(turn.word) } else { "word" })
+  Window.focus(if neighbor is some(turn) { button_id(turn.word) } else { field.id })
 }
 
 fn button_id(word: Str) -> HtmlName { "remove-{word}" }

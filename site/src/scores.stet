@@ -2,8 +2,9 @@
 import icons { Icon }
 import widgets/tabs
 import widgets/toasts
-import ./finder
+import ./field
 import ./game
+import ./moves
 import ./playgrounds { Place }
 import ./progress { stars }
 import ./scorebook
@@ -23,7 +24,7 @@ pub view PlaygroundTabs() {
     aria-label="Playgrounds"
     items={Place.all}
     selected={game.place}
-    on.select={game.go_to(value)}
+    on.select={moves.make(:go_to(value))}
   >
     view label(place) { <TabLabel place={place}/> }
   </tabs.Tabs>
@@ -77,13 +78,13 @@ pub view Result() {
 }
 
 fn go_on(next: Place) {
-  game.go_to(next)
-  finder.offer_field()
+  moves.make(:go_to(next))
+  field.offer_focus()
 }
 
 fn try_again() {
-  game.start_over()
-  finder.offer_field()
+  moves.make(:start_over)
+  field.offer_focus()
 }
 
 // This shows the marks and not the words, so that it doesn't spoil the playground for a friend.

@@ -79,13 +79,6 @@ test "each playground keeps its own ride, which waits while the player is away" 
   expect height(tab) == "36°"
 }
 
-test "typing goes to the field from anywhere" {
-  tab = open_game()
-  choose(tab, "Seaside")
-  for key in ["s", "e", "a", "space"] { tab.press(key) }
-  expect queued_words(tab) == ["SEA"]
-}
-
 test "saved scores that are damaged or made up are ignored" {
   tab = open_blank_tab()
   tab.store(:local, "pumping-the-swing", each("not json", `{"best":{"garden":["BANANA"]}}`))

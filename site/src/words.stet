@@ -66,18 +66,6 @@ pub fn tidy(typed: Str) -> Text {
   search
 }
 
-// The start of `after`, as far as the end of the part that differs from `before`.
-pub fn up_to_change(before: Str, after: Str) -> Text {
-  shorter = min(before.size, after.size)
-  var start = 0, end = 0
-  while start < shorter and before[start] == after[start] { start += 1 }
-  while start + end < shorter and before[before.size - 1 - end] == after[after.size - 1 - end] {
-    end += 1
-  }
-
-  after[..after.size - end]
-}
-
 pub fn is_overlong(search: Str) -> Bool {
   claim result == (search.size > 12)
 

@@ -55,7 +55,3 @@ test "tidying keeps the first 24 letters and signs, in order" (keys: List<u8>) {
 
   expect tidy(typed) == expected.first_bytes(24)
 }
-
-expect up_to_change("SUFL", "SUNFL") == "SUN" and up_to_change("SUNFL", "SUFL") == "SU"
-expect up_to_change("MO", "MOO") == "MOO" and up_to_change("MOO", "MO") == "MO"
-expect up_to_change("", "CAT") == "CAT" and up_to_change("CAT", "") == ""
