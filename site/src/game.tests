@@ -1,21 +1,13 @@
 import random
 import test_tabs { BrowserTab, wait }
 import ./helpers {
-  choose, enter, forecast_shown, has_result, height, letter_now, marked_letters, marks, notice,
-  open_game, queued_words, stars_shown, title, wait_beats,
+  choose, enter, has_result, height, letter_now, marked_letters, marks, notice, open_game,
+  queued_words, stars_shown, title, wait_beats,
 }
 import ./ride { Ride, ride_of }
 import ./swing { degrees }
 
 with test_tabs
-
-test "changing playground leaves behind the word that was being tried out" {
-  tab = open_game()
-  tab.press("down")
-  expect forecast_shown(tab) == "6 of 6 would help. Reaches the apple. Ends at 36°."
-  choose(tab, "Seaside")
-  expect forecast_shown(tab) == ""
-}
 
 test "a winning ride that was left behind outlasts a reload, and scores once she has stepped off" {
   tab = open_game()

@@ -1,8 +1,9 @@
 import test_tabs
 import test_tabs
+import test_tabs
 import ./helpers {
-  choose, enter, forecast_shown, listed, notice, open_game, option, queued_words, search_in,
-  wait_beats,
+  choose, enter, forecast_shown, listed, notice, on_arrows, open_game, option, queued_words,
+  search_in, wait_beats,
 }
 
 with test_tabs
@@ -83,4 +84,12 @@ test "a refusal goes when the pointer takes over the word that the arrows were o
   expect notice(tab) == "PUMPK isn't in her list."
   tab.hover(option("PUMPKIN"))
   expect notice(tab) == ""
+}
+
+test "a pasted word's refusal stays, wherever the arrows were" {
+  tab = search_in("Back Garden", "pump")
+  for _ in 0..2 { tab.press_in("Next word", "down") }
+  word = each("CATC", "PUMPI")
+  tab.type("Next word", "{word} ")
+  expect notice(tab) == "{word} isn't in her list." and on_arrows(tab).is_empty()
 }
