@@ -7,9 +7,10 @@ import ./game
 import ./goals { Goals }
 import ./help { Advice, HelpButton }
 import ./moves
+import ./playground_tabs { PlaygroundTabs }
 import ./queue { Queue }
+import ./result { Result }
 import ./scene { Scene }
-import ./scores { PlaygroundTabs, Result }
 import ./sound { SoundButton }
 import ./words
 

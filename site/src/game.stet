@@ -1,20 +1,16 @@
 // The playground on show, her ride in it, and the clock that she performs by. The player's changes
 // come by way of moves.stet.
-import widgets/toasts
 import ./course { Position, start }
 import ./performance { Performance, beat_ms }
 import ./playgrounds { Place }
-import ./saving
+import ./saved_rides
 import ./scorebook
 
 pub var place = opening_place()
-pub var show = saving.load_ride(@place)
+pub var show = saved_rides.load(@place)
 
 // The rides that were left in other playgrounds, to come back to.
 var parked = Map<Place, Performance>()
-
-// Whether the last change of words was saved, so that a run of failures gets just one warning.
-var was_saved = true
 
 pub live playground = playgrounds.at(@place)
 
@@ -46,22 +42,27 @@ task keep_time {
     // A hidden tab gets no frames. Counting a long gap as one beat means that no letter is skipped.
     @show.advance(min(now - last_frame, beat_ms).to_size_clamped())
     last_frame = now
-    if @show.words_done() != words_done { finish_word() }
+    if @show.words_done() != words_done { save_at_end_of_word() }
   }
 }
 
 fn next_frame_ms() -> Int { (await Window.next_frame()).to_int_clamped() }
 
-fn finish_word() {
+fn save_at_end_of_word() {
+  if not @show.has_stepped_off() {
+    saved_rides.save_words_done(@place, @show)
+    return
+  }
+
   // A ride whose score couldn't be saved is kept, so that it can score after a reload.
-  if @show.has_stepped_off() and not scorebook.record(@place, @current.words()) { return }
-  saving.save_progress(@place, @show)
+  is_score_saved = scorebook.save_win(@place, @current.words())
+  if is_score_saved { saved_rides.forget(@place, @show) }
 }
 
 // The playground that was last on show, if it has words waiting, or else the first that hasn't been
 // finished.
 fn opening_place() -> Place {
-  if saving.load_place() is some(last) and not saving.load_ride(last).ride.turns.is_empty() {
+  if saved_rides.load_place() is some(last) and not saved_rides.load(last).ride.turns.is_empty() {
     return last
   }
 
@@ -71,15 +72,15 @@ fn opening_place() -> Place {
 pub fn go_to(next: Place) {
   @parked[@place] = @show
   @place = next
-  @show = @parked.get(next) else saving.load_ride(next)
-  saving.save_place(next)
+  @show = @parked.get(next) else saved_rides.load(next)
+  saved_rides.save_place(next)
 }
 
 pub fn watch_again() { @show.rewind() }
 
 pub fn queue(word: Str) {
   @show.add(word)
-  save_words()
+  saved_rides.save_words(@place, @show)
 }
 
 pub fn take_back() { keep_first((@current.turns.size - 1).to_size_clamped()) }
@@ -91,20 +92,10 @@ fn keep_first(count: Size) {
   // words.
   if count >= @current.turns.size { return }
   @show.keep_first(count)
-  save_words()
+  saved_rides.save_words(@place, @show)
 }
 
 pub fn remove(at: Size) {
   @show.remove(at)
-  save_words()
-}
-
-fn save_words() {
-  saving.save_place(@place)
-  is_saved = saving.save_ride(@place, @show)
-  if @was_saved and not is_saved {
-    toasts.show("This browser wouldn't save her words, so a reload would lose them.", kind: :error)
-  }
-
-  @was_saved = is_saved
+  saved_rides.save_words(@place, @show)
 }

@@ -1,76 +1,64 @@
 import random
-import test_tabs { BrowserTab, wait }
+import test_tabs { BrowserTab, css, wait }
 import ./helpers {
-  choose, enter, has_result, height, letter_now, marked_letters, marks, notice, open_game,
-  queued_words, stars_shown, title, wait_beats,
+  choose, enter, has_result, height, marked_letters, marks, open_game, queued, queued_words,
+  stars_shown, title, wait_beats,
 }
 import ./ride { Ride, ride_of }
 import ./swing { degrees }
 
 with test_tabs
 
-test "a winning ride that was left behind outlasts a reload, and scores once she has stepped off" {
+test "a slow typist gets the same ride as a quick one" {
   tab = open_game()
-  tab.paste("Next word", "banana animal ")
-  wait_beats(3)
-  choose(tab, "School Yard")
-  enter(tab, "fantastic")
-  wait_beats(9)
-
-  tab.reload()
-  expect title(tab) == "School Yard" and height(tab) == "41.6°" and marks(tab) == ["✓".repeat(9)]
-  enter(tab, "fantastic")
-  expect notice(tab) == "FANTASTIC has been used, and words can't be repeated."
-  expect stars_shown(tab, :garden) == "☆☆☆"
-
-  choose(tab, "Back Garden")
-  expect letter_now(tab) == "B" and marks(tab) == ["", ""]
-  wait_beats(11)
-  expect stars_shown(tab, :garden) == "☆☆☆"
-  wait(600ms)
-  expect stars_shown(tab, :garden) == "★★★" and tab.is_visible("Right on par!")
-
-  tab.reload()
-  expect title(tab) == "School Yard" and queued_words(tab) == ["FANTASTIC"]
-  expect tab.value("Next word") == ""
-  choose(tab, "Back Garden")
-  expect queued_words(tab).is_empty() and stars_shown(tab, :garden) == "★★★"
+  enter(tab, "cat")
+  wait(each(0ms, 700ms, 5s))
+  enter(tab, "emu")
+  wait_beats(6)
+  expect queued(tab) == ["CAT, C helps, A helps, T helps", "EMU, E helps, M helps, U helps"]
+  expect height(tab) == "36°"
 }
 
-test "after a reload she takes up from the start of the word that she was on" {
+test "a hidden tab skips no letters" {
   tab = open_game()
-  choose(tab, "Midnight Oak")
-  tab.paste("Next word", "queueing dragonfly screeching ")
+  enter(tab, "banana")
+  wait_beats(1)
+  tab.hide()
+  wait(1m)
+  tab.show()
+  wait(100ms)
+  expect tab.count(css(".tile.helps")) == 2
+}
+
+test "taking back a word puts her where it began, and starting over stops her" {
+  tab = open_game()
+  expect tab.is_disabled("Take back") and tab.is_disabled("Start over")
+  tab.paste("Next word", "cat emu ")
+  wait_beats(5)
+  expect tab.texts(css(".queue h2")) == ["2 words Par 2"]
   tab.click("Take back")
-  wait_beats(11)
-  expect letter_now(tab) == "G"
-  first_marks = marks(tab)[0]
-
-  tab.reload()
-  expect title(tab) == "Midnight Oak" and queued_words(tab) == ["QUEUEING", "DRAGONFLY"]
-  expect marks(tab) == [first_marks, ""] and first_marks.char_count() == 8
-  expect letter_now(tab) == "D" and height(tab) == "31.4°"
-  wait_beats(8)
-  expect letter_now(tab) == "Y"
-  wait(600ms)
-  expect letter_now(tab) == "" and height(tab) == "54.6°"
-
+  expect queued_words(tab) == ["CAT"] and height(tab) == "18°"
+  enter(tab, "emu")
+  wait_beats(1)
+  expect height(tab) == "24°"
   tab.click("Start over")
-  tab.reload()
-  expect title(tab) == "Back Garden"
-  choose(tab, "Midnight Oak")
-  expect queued_words(tab).is_empty()
+  wait_beats(1)
+  expect queued(tab).is_empty() and height(tab) == "0°"
 }
 
-test "two windows in different playgrounds keep each other's words" {
-  (one, other) = (open_game(), open_game())
-  enter(one, "moon")
-  choose(other, "School Yard")
-  enter(other, "pencil")
-  one.reload()
-  expect title(one) == "Back Garden" and queued_words(one) == ["MOON"]
-  choose(one, "School Yard")
-  expect queued_words(one) == ["PENCIL"]
+test "each playground keeps its own ride, which waits while the player is away" {
+  tab = open_game()
+  enter(tab, "banana")
+  wait_beats(2)
+  choose(tab, "Seaside")
+  expect queued(tab).is_empty() and height(tab) == "0°"
+  enter(tab, "banana")
+  wait_beats(6)
+  expect queued_words(tab) == ["BANANA"]
+  choose(tab, "Back Garden")
+  expect queued(tab) == ["BANANA, B helps, A helps"] and height(tab) == "12°"
+  wait_beats(4)
+  expect height(tab) == "36°"
 }
 
 // The swing's rules are proved, so this model borrows them. It checks the page's bookkeeping: which

@@ -1,4 +1,4 @@
-import test_tabs { css }
+import test_tabs { css, wait }
 import ./helpers { choose, enter, goals_done, height, open_game, title, wait_beats }
 
 with test_tabs
@@ -21,6 +21,20 @@ test "each playground shows its own goals and par" {
       == ["Reach the {reach}", "Step off: end a word at {step_off} or less"]
     expect tab.texts(css(".queue h2")) == ["0 words Par {par}"]
   }
+}
+
+test "the goals are ticked off in turn" {
+  tab = open_game()
+  expect tab.texts(css(".goals li"))
+    == ["Reach the apple at 36°", "Step off: end a word at 6° or less"]
+  tab.paste("Next word", "banana opera ")
+  wait_beats(5)
+  expect goals_done(tab) == 0
+  wait(600ms)
+  expect tab.texts(css(".goals .current")) == ["Step off: end a word at 6° or less"]
+  expect goals_done(tab) == 1 and height(tab) == "36°"
+  wait_beats(5)
+  expect goals_done(tab) == 2 and height(tab) == "6°"
 }
 
 test "being high enough on the backswing doesn't tick off the branch" {

@@ -1,6 +1,6 @@
-import test_tabs { css, open_blank_tab, wait }
+import test_tabs { css, wait }
 import ./helpers {
-  choose, enter, goals_done, height, marks, open_game, queued, queued_words, stars_shown, title,
+  choose, goals_done, height, marks, open_game, queued, queued_words, stars_shown, title,
   wait_beats, win,
 }
 
@@ -28,15 +28,6 @@ test "a worse ride doesn't spoil the best" {
   expect tab.name_of(css(".result .stars")) == "2 of 3 stars" and stars_shown(tab, :garden) == "★★★"
 }
 
-test "a ride that's taken back before she steps off earns nothing" {
-  tab = open_game()
-  tab.paste("Next word", "banana opera ")
-  wait_beats(10)
-  tab.click("Take back")
-  wait_beats(2)
-  expect stars_shown(tab, :garden) == "☆☆☆" and height(tab) == "36°"
-}
-
 test "a ride can be watched again, and then leads on to the next playground" {
   tab = open_game()
   win(tab, "banana opera")
@@ -62,62 +53,6 @@ test "the last playground is scored under its own name, and leads on to no other
   expect not tab.is_visible("Next playground")
   expect tab.stored(:local, "pumping-the-swing")
     == `{"best":{"midnight":["ARCHAEOLOGY","BLUEBERRY","QUESTIONING","QUEUEING","ADIEU"]}}`
-}
-
-test "each playground keeps its own ride, which waits while the player is away" {
-  tab = open_game()
-  enter(tab, "banana")
-  wait_beats(2)
-  choose(tab, "Seaside")
-  expect queued(tab).is_empty() and height(tab) == "0°"
-  enter(tab, "banana")
-  wait_beats(6)
-  expect queued_words(tab) == ["BANANA"]
-  choose(tab, "Back Garden")
-  expect queued(tab) == ["BANANA, B helps, A helps"] and height(tab) == "12°"
-  wait_beats(4)
-  expect height(tab) == "36°"
-}
-
-test "saved scores that are damaged or made up are ignored" {
-  tab = open_blank_tab()
-  tab.store(:local, "pumping-the-swing", each("not json", `{"best":{"garden":["BANANA"]}}`))
-  tab.visit("/")
-  expect title(tab) == "Back Garden" and stars_shown(tab, :garden) == "☆☆☆"
-}
-
-// The garden's ride is three over par, the school's is one over, and the rest are at par or under.
-const saved_everywhere = """
-  \{"best": \{
-    "garden": ["MOON", "NOON", "CAT", "EMU", "OPERA"],
-    "school": ["BANANA", "FANTASTIC", "SPAGHETTI", "IMPORTANT"],
-    "green": ["MOONBEAM", "OUTDOORS", "GREEN", "PLAYGROUND"],
-    "seaside": ["HOUSEKEEPER", "STREAMLINE", "ANALOGUE"],
-    "orchard": ["AFTERNOON", "HARVEST", "WHEELBARROW", "GREENHOUSE"],
-    "river": ["SPRINGBOARD", "STEAMBOAT", "OTTER", "EIGHTEEN", "SQUIGGLE"],
-    "hill": ["QUIETLY", "EARTHBOUND", "IGLOO", "SIGHTSEEING", "BEAUTY"],
-    "midnight": ["ARCHAEOLOGY", "BLUEBERRY", "QUESTIONING", "QUEUEING", "ADIEU"]
-  }}
-  """
-
-test "rides that were saved on an earlier visit keep their stars, in every playground" {
-  tab = open_blank_tab()
-  tab.store(:local, "pumping-the-swing", saved_everywhere)
-  tab.visit("/")
-  expect Place.all.map(place => stars_shown(tab, place))
-    == ["★☆☆", "★★☆", "★★★", "★★★", "★★★", "★★★", "★★★", "★★★"]
-
-  // With nothing left to finish, the page opens at the first.
-  expect title(tab) == "Back Garden"
-}
-
-test "two windows that finish at once keep both scores" {
-  (one, other) = (open_game(), open_game())
-  choose(other, "School Yard")
-  other.paste("Next word", "chimpanzee aquarium ")
-  win(one, "moon banana noon opera")
-  one.reload()
-  expect title(one) == "Village Green"
 }
 
 test "a result is copied as marks, with a line for each word" {

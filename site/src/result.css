@@ -1,5 +1,4 @@
 .stars { color: #a99f8b; font-size: 0.85rem; line-height: 1; white-space: nowrap }
-#chosen-playground { scroll-margin: 120px 50px 30px }
 .earned { color: #eba10e }
 
 .result { display: flex; flex-direction: column; gap: 10px; margin-block: auto; text-align: center }

@@ -1,54 +1,12 @@
-// The row of playgrounds with their stars, and the card that ends a ride.
+// The card that ends a ride, with its stars.
 import icons { Icon }
-import widgets/tabs
 import widgets/toasts
+import ./best_rides { stars }
 import ./field
 import ./game
 import ./moves
 import ./playgrounds { Place }
-import ./progress { stars }
 import ./scorebook
-
-pub view PlaygroundTabs() {
-  // On a phone, the row is wider than the screen.
-  task reveal_choice {
-    restart on game.place
-
-    await next_draw()
-    Window.scroll_into_view("chosen-playground")
-  }
-
-  <tabs.Tabs
-    id="playgrounds"
-    class="places"
-    aria-label="Playgrounds"
-    items={Place.all}
-    selected={game.place}
-    on.select={moves.make(:go_to(value))}
-  >
-    view label(place) { <TabLabel place={place}/> }
-  </tabs.Tabs>
-}
-
-view TabLabel(place: Place) {
-  live playground = playgrounds.at(place)
-  live earned = scorebook.scores[Int(place)].map(fewest => stars(fewest, @playground.par())) else 0
-
-  <span id={if place == game.place { "chosen-playground" } else { none }}>
-    {@playground.title}
-  </span>
-  <Stars earned={@earned}/>
-}
-
-view Stars(earned: Int) {
-  <span class="stars" role="img" aria-label="{earned} of 3 stars">
-    for at in 0..3 {
-      <span class.earned={at < earned}>
-        if at < earned { "★" } else { "☆" }
-      </span>
-    }
-  </span>
-}
 
 pub view Result() {
   live count = game.current.turns.size
@@ -111,4 +69,14 @@ fn verdict(count: Int, par: Int) -> Text {
   } else {
     "{count - par} over par"
   }
+}
+
+pub view Stars(earned: Int) {
+  <span class="stars" role="img" aria-label="{earned} of 3 stars">
+    for at in 0..3 {
+      <span class.earned={at < earned}>
+        if at < earned { "★" } else { "☆" }
+      </span>
+    }
+  </span>
 }

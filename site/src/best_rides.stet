@@ -4,8 +4,8 @@ import ./playgrounds { Place }
 import ./ride { Ride, is_made_of, ride_of }
 
 // The words are saved, and not their count, so that a score is only believed if it still works.
-pub data Progress { best: Map<Text, List<Text>> = Map() }
-Progress is Json
+pub data BestRides { best: Map<Text, List<Text>> = Map() }
+BestRides is Json
 
 fn finishes(place: Place, words: [Text]) -> Bool {
   // The words of every ride that finishes in this playground count, and no others do.
@@ -16,7 +16,7 @@ fn finishes(place: Place, words: [Text]) -> Bool {
 }
 
 // The fewest words that the player has finished this playground with.
-pub fn Progress.fewest(self, place: Place) -> Int? {
+pub fn BestRides.fewest(self, place: Place) -> Int? {
   claim result
     == if @best.get(place.name) is some(kept) and finishes(place, kept) {
       some(kept.size)
@@ -28,7 +28,7 @@ pub fn Progress.fewest(self, place: Place) -> Int? {
   if finishes(place, words) { words.size } else { none }
 }
 
-pub fn Progress.record(edit self, place: Place, words: List<Text>) {
+pub fn BestRides.record(edit self, place: Place, words: List<Text>) {
   // A finished ride counts unless there's a better one, and no score ever gets worse.
   claim if finishes(place, words) {
     @fewest(place) == min(words.size, old @fewest(place) else words.size)
@@ -42,7 +42,7 @@ pub fn Progress.record(edit self, place: Place, words: List<Text>) {
   @best[place.name] = words
 }
 
-pub fn Progress.merged(self, other: Progress) -> Progress {
+pub fn BestRides.merged(self, other: BestRides) -> BestRides {
   // Each playground has the better of its two scores, or the only one that it has.
   claim every place: Place {
     result.fewest(place) == better(@fewest(place), other.fewest(place))

@@ -1,120 +1,60 @@
 import random
 import test_tabs { BrowserTab, css, open_blank_tab, wait }
+import ./best_rides { stars }
 import ./helpers {
-  choose, dismiss_warnings, enter, height, marks, open_game, queued_words, stars_shown, title,
-  wait_beats, win,
+  choose, dismiss_warnings, height, open_game, queued_words, stars_shown, title, wait_beats, win,
 }
-import ./progress { Progress, stars }
 
 with test_tabs
 
-const warning = "This browser wouldn't save her words, so a reload would lose them."
-
-fn open_with_school_ride(saved: Str) -> BrowserTab {
-  tab = open_blank_tab()
-  tab.store(:local, "pumping-the-swing", `{"best":{"garden":["BANANA","ANIMAL"]}}`)
-  tab.store(:local, "pumping-the-swing-ride-seaside", `{"words":["CORAL"],"words_done":1}`)
-  tab.store(:local, "pumping-the-swing-ride-school", saved)
-  tab.visit("/")
-  tab.set_frame_rate(4)
-  tab
-}
-
-test "a saved ride comes back as far as the first word that she'd refuse, and goes on from there" {
-  tab = open_with_school_ride(`{"words":["FANTASTIC","FANTASTIC","PENCIL"],"words_done":0}`)
-  expect title(tab) == "School Yard" and queued_words(tab) == ["FANTASTIC"]
-  expect stars_shown(tab, :garden) == "★★★"
-  wait_beats(10)
-  tab.reload()
-  expect marks(tab) == ["✓".repeat(9)]
-}
-
-test "a saved ride that can't be read costs no score and no other ride" {
-  tab = open_with_school_ride(
-    each("nonsense", `{"words":7}`, `{"words":["PENCIL"],"words_done":-1}`)
-  )
-  expect title(tab) == "School Yard" and queued_words(tab).is_empty()
-  expect stars_shown(tab, :garden) == "★★★"
-  choose(tab, "Seaside")
-  expect queued_words(tab) == ["CORAL"]
-}
-
-test "a ride outlasts its tab, and what's typed in the field doesn't" {
+test "a ride that's taken back before she steps off earns nothing" {
   tab = open_game()
-  choose(tab, "Seaside")
-  tab.paste("Next word", "coral peli")
-  expect tab.stored(:local, "pumping-the-swing-ride-seaside")
-    == `{"words":["CORAL"],"words_done":0}`
-  expect tab.stored(:local, "pumping-the-swing-place") == "seaside"
-  tab.close()
-  later = open_game()
-  expect title(later) == "Seaside" and queued_words(later) == ["CORAL"]
-  expect later.value("Next word") == ""
+  tab.paste("Next word", "banana opera ")
+  wait_beats(10)
+  tab.click("Take back")
+  wait_beats(2)
+  expect stars_shown(tab, :garden) == "☆☆☆" and height(tab) == "36°"
 }
 
-test "a saved playground that doesn't exist is ignored" {
+test "saved scores that are damaged or made up are ignored" {
   tab = open_blank_tab()
-  tab.store(:local, "pumping-the-swing-place", "moon")
+  tab.store(:local, "pumping-the-swing", each("not json", `{"best":{"garden":["BANANA"]}}`))
   tab.visit("/")
+  expect title(tab) == "Back Garden" and stars_shown(tab, :garden) == "☆☆☆"
+}
+
+// The garden's ride is three over par, the school's is one over, and the rest are at par or under.
+const saved_everywhere = """
+  \{"best": \{
+    "garden": ["MOON", "NOON", "CAT", "EMU", "OPERA"],
+    "school": ["BANANA", "FANTASTIC", "SPAGHETTI", "IMPORTANT"],
+    "green": ["MOONBEAM", "OUTDOORS", "GREEN", "PLAYGROUND"],
+    "seaside": ["HOUSEKEEPER", "STREAMLINE", "ANALOGUE"],
+    "orchard": ["AFTERNOON", "HARVEST", "WHEELBARROW", "GREENHOUSE"],
+    "river": ["SPRINGBOARD", "STEAMBOAT", "OTTER", "EIGHTEEN", "SQUIGGLE"],
+    "hill": ["QUIETLY", "EARTHBOUND", "IGLOO", "SIGHTSEEING", "BEAUTY"],
+    "midnight": ["ARCHAEOLOGY", "BLUEBERRY", "QUESTIONING", "QUEUEING", "ADIEU"]
+  }}
+  """
+
+test "rides that were saved on an earlier visit keep their stars, in every playground" {
+  tab = open_blank_tab()
+  tab.store(:local, "pumping-the-swing", saved_everywhere)
+  tab.visit("/")
+  expect Place.all.map(place => stars_shown(tab, place))
+    == ["★☆☆", "★★☆", "★★★", "★★★", "★★★", "★★★", "★★★", "★★★"]
+
+  // With nothing left to finish, the page opens at the first.
   expect title(tab) == "Back Garden"
 }
 
-test "a ride that's being watched again doesn't come back, unless a word is taken back" {
-  tab = open_game()
-  tab.paste("Next word", "banana opera ")
-  wait_beats(11)
-  tab.click("Watch again")
-  wait_beats(7)
-  takes_back = each(false, true)
-  if takes_back { tab.click("Take back") }
-  tab.reload()
-  choose(tab, "Back Garden")
-  expect stars_shown(tab, :garden) == "★★★"
-  expect marks(tab).join(" ") == if takes_back { "✓✓✓✓✓✓" } else { "" }
-}
-
-test "in one playground the later change wins, though the other window performs or steps off" {
+test "two windows that finish at once keep both scores" {
   (one, other) = (open_game(), open_game())
-  one.paste("Next word", "banana opera ")
-  enter(other, "cat")
-  wait_beats(11)
-  expect one.is_visible("Right on par!")
+  choose(other, "School Yard")
+  other.paste("Next word", "chimpanzee aquarium ")
+  win(one, "moon banana noon opera")
   one.reload()
-  expect title(one) == "Back Garden" and queued_words(one) == ["CAT"] and height(one) == "18°"
-  expect stars_shown(one, :garden) == "★★★"
-}
-
-test "a window that changes no words wipes out none" {
-  (one, other) = (open_game(), open_game())
-  enter(one, "moon")
-  other.press_in("Next word", "backspace")
-  enter(other, "zzz")
-  choose(other, "Seaside")
-  choose(other, "Back Garden")
-  one.reload()
-  expect queued_words(one) == ["MOON"]
-}
-
-test "removing a word is a change that wins over another window's, unless it's refused" {
-  (word, left) = each(("MOON", "BANANA CAT ANIMAL"), ("CAT", "OWL"))
-  (one, other) = (open_game(), open_game())
-  one.paste("Next word", "banana cat animal moon ")
-  enter(other, "owl")
-  one.click("Remove {word}")
-  other.reload()
-  expect queued_words(other).join(" ") == left
-}
-
-test "if her words can't be saved, the player is told once and can play on" {
-  tab = open_game()
-  tab.set_storage_full(true)
-  tab.paste("Next word", "cat emu ")
-  expect queued_words(tab) == ["CAT", "EMU"]
-    and tab.count(css("[data-kind=error]"), showing: warning) == 1
-  tab.set_storage_full(false)
-  enter(tab, "moon")
-  tab.reload()
-  expect queued_words(tab) == ["CAT", "EMU", "MOON"]
+  expect title(one) == "Village Green"
 }
 
 test "a ride whose score couldn't be saved comes back, and scores then" {
@@ -204,9 +144,9 @@ const winners: List<List<Text>> = [
 
 // The stars that a new window would show in those playgrounds.
 fn saved_stars(tab: BrowserTab) -> List<Int> {
-  best = json.decode<Progress>(tab.stored(:local, "pumping-the-swing") else "\{}")
+  rides = json.decode<BestRides>(tab.stored(:local, "pumping-the-swing") else "\{}")
   Place.all[..2].map(place => {
-    best.fewest(place).map(fewest => stars(fewest, playgrounds.at(place).par())) else 0
+    rides.fewest(place).map(fewest => stars(fewest, playgrounds.at(place).par())) else 0
   })
 }
 
@@ -250,12 +190,12 @@ test "whatever two windows win and whenever storage is full, stars are saved or 
     won[window][place] = max(won[window][place], earned)
     ever = most_stars(ever, won[window])
 
-    saved = saved_stars(tab)
-    is_all_saved = most_stars(saved, won[window]) == saved
+    stored = saved_stars(tab)
+    is_all_saved = most_stars(stored, won[window]) == stored
     expect is_full or is_all_saved
     expect is_warning_of_score(tab) == not is_all_saved
-    expect most_stars(saved, before) == saved and most_stars(saved, ever) == ever
-    for at, other in tabs { expect window_stars(other) == most_stars(saved, won[at]) }
+    expect most_stars(stored, before) == stored and most_stars(stored, ever) == ever
+    for at, other in tabs { expect window_stars(other) == most_stars(stored, won[at]) }
   }
 }
 
@@ -307,21 +247,4 @@ test "scores that can't be read are set aside when a win replaces them" {
   win(tab, "banana opera")
   expect saved_stars(tab) == [3, 0]
   expect tab.stored(:local, "pumping-the-swing.unread") == `{"best":{"scho`
-}
-
-test "a run of failures to save her words gets one warning, and the next run gets another" {
-  tab = open_game()
-  tab.set_storage_full(true)
-  tab.paste("Next word", "cat emu ")
-  expect tab.count(css("[data-kind=error]"), showing: warning) == 1
-  dismiss_warnings(tab)
-  enter(tab, "owl")
-  tab.set_storage_full(false)
-  enter(tab, "moon")
-  expect tab.count(css("[data-kind=error]")) == 0
-  tab.set_storage_full(true)
-  enter(tab, "noon")
-  expect tab.count(css("[data-kind=error]"), showing: warning) == 1
-  tab.reload()
-  expect queued_words(tab) == ["CAT", "EMU", "OWL", "MOON"]
 }

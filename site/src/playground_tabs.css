@@ -1,0 +1,1 @@
+#chosen-playground { scroll-margin: 120px 50px 30px }
