@@ -1,8 +1,7 @@
 // The ride as a wave, with a column for each beat: first the queued letters, then the ones that are
-// being tried, and then a guide to what would suit her next.
+// being tried, and then the signs for what would suit her next.
 import browser
 import ./course { Beat, end_of }
-import ./forecast
 import ./game
 import ./geometry { Point, ease, point }
 import ./ink { Pen, block, disc, faded, line, write }
@@ -18,10 +17,10 @@ const wave_top = 10.0
 const letters_height = 50.0
 const branch_color = "#8a5a2b"
 
-type Kind = queued | draft | guide
+type Kind = queued | draft | sign
 data Column { kind: Kind, label: Text, beat: Beat, starts_word: Bool = false }
 
-live columns = queued_columns() + draft_columns() + guide_columns()
+live columns = queued_columns() + draft_columns() + sign_columns()
 
 fn queued_columns() -> List<Column> {
   game.current.turns.flat_map(turn => spelled(:queued, turn.word, turn.beats))
@@ -38,9 +37,9 @@ fn spelled(kind: Kind, word: Str, beats: [Beat]) -> List<Column> {
   })
 }
 
-fn guide_columns() -> List<Column> {
-  :signs(beats) = tryout.guidance else return []
-  beats.map(beat => Column { kind: :guide, label: words.sign_of(beat.lean), beat })
+fn sign_columns() -> List<Column> {
+  :to_follow(beats) = tryout.draft_signs else return []
+  beats.map(beat => Column { kind: :sign, label: words.sign_of(beat.lean), beat })
 }
 
 // `first` is the beat at the left edge, `step` is a column's width, and `range` is the angle at the
@@ -76,7 +75,7 @@ fn wanted_camera(width: F64, height: F64) -> Camera {
   }
 
   // The warning that there's no safe way has to be seen whole.
-  spare_columns = if tryout.guidance == :no_safe_way { 7 } else { 3 }
+  spare_columns = if tryout.draft_signs == :no_safe_way { 7 } else { 3 }
   focus = if tryout.draft.is_empty() {
     beats_played() + 12.0
   } else {
@@ -96,8 +95,8 @@ fn Camera.approach(self, wanted: Camera, seconds: F64) -> Camera {
 }
 
 pub view Chart() {
-  live advice: Text = match tryout.guidance {
-    :signs(beats) => "Best next: {beats.map(beat => Text(beat.lean.name)).join(", ")}."
+  live spoken_signs: Text = match tryout.draft_signs {
+    :to_follow(beats) => "Best next: {beats.map(beat => Text(beat.lean.name)).join(", ")}."
     :step_off => "She could step off here."
     :too_high => "That's too high for her."
     :no_safe_way => "No safe way from here."
@@ -107,7 +106,7 @@ pub view Chart() {
   <canvas
     id="chart"
     role="img"
-    aria-label="Her swing, beat by beat. {@advice}"
+    aria-label="Her swing, beat by beat. {@spoken_signs}"
     on.mount={await animate(element)}
   ></canvas>
 }
@@ -145,7 +144,7 @@ fn draw(pen: Pen, camera: Camera) {
 
 fn draw_column(pen: Pen, camera: Camera, at: Int, column: Column) {
   (left, lean) = (camera.x(F64(at)), column.beat.lean)
-  faded(pen, if column.kind == :guide { 0.16 } else { 0.5 }, () => {
+  faded(pen, if column.kind == :sign { 0.16 } else { 0.5 }, () => {
     block(pen, ink.lean_tint(lean), point(left, 0.0), camera.step, camera.floor())
   })
 
@@ -153,7 +152,7 @@ fn draw_column(pen: Pen, camera: Camera, at: Int, column: Column) {
   (before, after) = (column.beat.before.motion.height(), column.beat.after.motion.height())
   ink.shape(
     pen,
-    if column.kind == :guide { "rgb(45 42 50 / 0.03)" } else { "rgb(45 42 50 / 0.09)" },
+    if column.kind == :sign { "rgb(45 42 50 / 0.03)" } else { "rgb(45 42 50 / 0.09)" },
     [
       point(left, level(camera, before)),
       point(left + camera.step, level(camera, after)),
@@ -175,7 +174,7 @@ fn draw_column(pen: Pen, camera: Camera, at: Int, column: Column) {
 fn draw_tile(pen: Pen, column: Column, center: Point, step: F64) {
   lean = column.beat.lean
   corner = center.moved(1.5 - step / 2.0, -13.0)
-  faded(pen, if column.kind == :guide { 0.45 } else { 1.0 }, () => {
+  faded(pen, if column.kind == :sign { 0.45 } else { 1.0 }, () => {
     block(pen, ink.lean_tint(lean), corner, step - 3.0, 26.0, radius: 5.0)
   })
 
@@ -186,7 +185,7 @@ fn draw_tile(pen: Pen, column: Column, center: Point, step: F64) {
   }
 
   write(pen, ink.lean_color(lean), column.label, center.moved(0.0, 1.0), min(16.0, step * 0.75))
-  if column.kind != :guide {
+  if column.kind != :sign {
     ink.draw_mark(pen, column.beat.mark, center.moved(0.0, 23.0), 4.0)
   }
 }
@@ -205,9 +204,9 @@ fn draw_targets(pen: Pen, camera: Camera) {
 
 fn draw_labels(pen: Pen, camera: Camera) {
   under = point(camera.x(F64(game.beats.size + tryout.draft.size)) + 3.0, camera.floor() + 40.0)
-  if tryout.guidance is :signs(_) {
+  if tryout.draft_signs is :to_follow(_) {
     write(pen, "#756b58", "the rhythm she needs next", under, 11.0, align: :left)
-  } else if tryout.guidance == :no_safe_way {
+  } else if tryout.draft_signs == :no_safe_way {
     write(pen, ink.mark_color(:hinders), "no safe way from here", under, 11.0, align: :left)
   }
 
@@ -250,12 +249,12 @@ fn draw_wave(pen: Pen, camera: Camera, at: Int, column: Column) {
   match column.kind {
     :queued => line(pen, ink.mark_color(beat.mark), 3.0, path)
     :draft => dashed(pen, [4.0, 5.0], () => line(pen, ink.mark_color(beat.mark), 2.5, path))
-    :guide => line(pen, "#cfc5b0", 1.5, path)
+    :sign => line(pen, "#cfc5b0", 1.5, path)
   }
 
   if beat.touches_branch() {
     touch = path.min_by(spot => spot.y) else return
-    faded(pen, if column.kind == :guide { 0.5 } else { 1.0 }, () => {
+    faded(pen, if column.kind == :sign { 0.5 } else { 1.0 }, () => {
       ink.placed(pen, touch, 0.0, 0.6, () => prizes.draw(pen, game.place))
     })
   }

@@ -12,7 +12,7 @@ fn wave_color(tab: BrowserTab, beats: F64, degrees: F64) -> TestColor {
 }
 
 // What a screen reader is told that she should do next.
-fn advice(tab: BrowserTab) -> Text {
+fn spoken_signs(tab: BrowserTab) -> Text {
   tab.name_of(css("#chart")).replace("Her swing, beat by beat. ", "")
 }
 
@@ -69,9 +69,9 @@ test "the chart's lines are labeled with the playground's own goals" {
   expect goal_labels(playgrounds.at(:midnight)) == ("star 66°", "step off 8°")
 }
 
-test "the guide and the forecast follow what's typed" {
+test "the signs and the forecast follow what's typed" {
   tab = open_game()
-  expect advice(tab)
+  expect spoken_signs(tab)
     == "Best next: forward, back, forward, back, forward, back, back, forward, back, forward, back."
   tab.type("Next word", "bananaop")
   expect forecast_shown(tab) == "8 of 8 would help. Reaches the apple. Ends at 24°."
@@ -156,7 +156,7 @@ test "a player who copies the drawn signs is helped, and a screen reader is told
   wait(100ms)
   signs = drawn_signs(tab, 0)
   spoken = signs.bytes.map(sign => if sign == '<' { "back" } else { "forward" }).join(", ")
-  expect signs.size == 12 and advice(tab) == "Best next: {spoken}."
+  expect signs.size == 12 and spoken_signs(tab) == "Best next: {spoken}."
   tab.type("Next word", signs)
   expect forecast_shown(tab) == "12 of 12 would help. Ends at 51°."
 }
@@ -178,13 +178,13 @@ test "where there's no safe way, the chart says so in place of the signs" {
   tab = open_game()
   choose(tab, "Autumn Orchard")
   tab.paste("Next word", "afternoon airmail carrots")
-  expect advice(tab) == "No safe way from here."
+  expect spoken_signs(tab) == "No safe way from here."
   tab.press_in("Next word", "enter")
-  expect advice(tab) == "No safe way from here."
+  expect spoken_signs(tab) == "No safe way from here."
   expect tab.texts(css(".feedback p"))
     == ["", "She has no safe way from here, so take back a word."]
   tab.click("Take back")
-  expect advice(tab).starts_with("Best next: ")
+  expect spoken_signs(tab).starts_with("Best next: ")
 }
 
 test "the warning is drawn in red after the last letter, with room for it on a small phone" {
@@ -204,27 +204,27 @@ test "the warning is drawn in red after the last letter, with room for it on a s
 test "there are no signs after what's too high for her, until it's cleared" {
   tab = open_game()
   tab.paste("Next word", "banana tomato ")
-  before = advice(tab)
+  before = spoken_signs(tab)
   expect before.starts_with("Best next: ")
 
   // BABOON ends low enough, but goes too high on the way.
   tab.type("Next word", each("baboon", "lemon"))
   expect forecast_shown(tab) == "That's too high for her."
-  expect advice(tab) == "That's too high for her."
+  expect spoken_signs(tab) == "That's too high for her."
   tab.click("Clear")
-  expect advice(tab) == before
+  expect spoken_signs(tab) == before
   tab.hover(option("LEMON"))
-  expect advice(tab) == "That's too high for her."
+  expect spoken_signs(tab) == "That's too high for her."
 }
 
 test "what's too long to be a word has no tiles and no signs" {
   tab = open_game()
   tab.paste("Next word", "cat neighborhood")
   wait(100ms)
-  expect advice(tab).starts_with("Best next: ") and drawn_signs(tab, 15) != ""
+  expect spoken_signs(tab).starts_with("Best next: ") and drawn_signs(tab, 15) != ""
   tab.press_in("Next word", "s")
   wait(100ms)
-  expect advice(tab) == "That's too long to be one of her words."
+  expect spoken_signs(tab) == "That's too long to be one of her words."
   for column in 0..20 {
     expect (tab.color_at(css("#chart"), tile_x(column), 137.0).a > 0) == (column < 3)
   }

@@ -5,6 +5,7 @@ import ./game
 import ./moves
 import ./refusals
 import ./rhythm { Lean }
+import ./signs
 import ./tryout
 import ./word_list { WordList }
 import ./words
@@ -65,7 +66,7 @@ fn undo_or_redo_by_key(key: KeyEvent) -> Bool {
 
 // These type the signs, which are awkward to reach on a phone.
 view RhythmKeys() {
-  live signs = forecast.next_signs(game.current)
+  live her_signs = signs.as_search(game.current)
 
   <div class="keys" role="group" aria-label="Search by rhythm">
     <div class="pair">
@@ -84,9 +85,9 @@ view RhythmKeys() {
       // has it.
       <button
         class="small signs"
-        disabled={@signs.is_empty()}
+        disabled={@her_signs.is_empty()}
         on.click={
-          moves.make(:type_in(@signs))
+          moves.make(:type_in(@her_signs))
           if not event.touch and not event.pen { field.offer_focus() }
         }
       >
@@ -112,7 +113,7 @@ view Feedback() {
     } else if moves.notice.is_empty() {
       if game.current.is_finished() {
         <p>"That will do it. She'll step off when she gets to the end."</p>
-      } else if tryout.draft.is_empty() and tryout.guidance == :no_safe_way {
+      } else if tryout.draft.is_empty() and tryout.draft_signs == :no_safe_way {
         <p>"She has no safe way from here, so take back a word."</p>
       } else if tryout.draft.is_empty() {
         <p class="muted">"Type a word, or copy the signs from the chart to find one that fits."</p>

@@ -2,11 +2,12 @@
 import browser
 import widgets/combobox
 import ./field
-import ./forecast { Guidance }
+import ./forecast
 import ./game
 import ./listing
 import ./moves
 import ./rows { Row }
+import ./signs { Signs, signs_after }
 
 // The arrow keys go through the list while the focus stays in the field. Enter queues their word.
 pub live arrows =
@@ -38,10 +39,10 @@ pub live draft: Text = if game.current.is_finished() or field.is_overlong {
 
 pub live draft_beats = forecast.beats_of(game.current, @draft)
 
-pub live guidance: Guidance? = if field.is_overlong {
+pub live draft_signs: Signs? = if field.is_overlong {
   none
 } else {
-  forecast.guidance(game.current, @draft)
+  signs_after(game.current, @draft)
 }
 
 // A new list has no word picked out.
