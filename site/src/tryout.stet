@@ -1,4 +1,9 @@
 // Which word is being tried out, what lets go of it, and what it would do.
+//
+// It's the word that the arrows are on, or else the one that the pointer or Tab is visiting.
+// - The arrows let go on Escape, when the field loses the focus, and when a word is visited.
+// - A visit ends when the word is left, on Up or Down, and when a row is opened or closed.
+// - Both let go when the field's text or her ride changes, and when she steps off.
 import browser
 import widgets/combobox
 import ./field
@@ -45,13 +50,13 @@ pub live draft_signs: Signs? = if field.is_overlong {
   signs_after(game.current, @draft)
 }
 
-// A new list has no word picked out.
 task let_go_of_both {
   restart on field.text, game.current, game.has_stepped_off
 
   visit(none)
 }
 
+// Picking out a word makes a refusal go away, even if it was already picked out the other way.
 task count_as_move {
   restart on @arrowed, @visited
 
@@ -64,10 +69,10 @@ pub fn visit(next: Text?) {
   let_go_of_arrowed()
 }
 
-// For when the pointer leaves the list or moves onto a row's button, or the focus leaves a word.
+// A word is left when the pointer goes out of the list or onto a row's button, or the focus moves
+// on.
 pub fn let_go_of_visited() { @visited = none }
 
-// For when the field loses the focus.
 pub fn let_go_of_arrowed() { @arrows.close() }
 
 // The wheel has brought this element under the pointer. Outside the list, that leaves alone a word
