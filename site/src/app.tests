@@ -1,9 +1,31 @@
 import test_tabs { css, wait }
 import ./helpers {
-  choose, enter, forecast_shown, height, letter_now, marks, notice, open_game, queued, wait_beats,
+  choose, enter, forecast_shown, goals_done, height, letter_now, marks, notice, open_game, queued,
+  sentence, stars_shown, title, wait_beats,
 }
 
 with test_tabs
+
+test "the first playground is won just as README.md shows" {
+  tab = open_game()
+  expect title(tab) == "Back Garden" and tab.is_focused("Next word")
+  tab.type("Next word", "banana")
+  expect sentence(tab) == "6 of 6 would help. Reaches the apple. Ends at 36°."
+  tab.press("enter")
+  wait_beats(6)
+  expect marks(tab) == ["✓✓✓✓✓✓"] and goals_done(tab) == 1
+  tab.type("Next word", "tomato")
+  expect sentence(tab) == "0 of 6 would help. Ends at 72°."
+  tab.click("Clear")
+  tab.type("Next word", "animal")
+  expect sentence(tab) == "6 of 6 would help. Steps off at 0°."
+  tab.press("enter")
+  wait_beats(6)
+  expect tab.is_visible("Right on par!") and stars_shown(tab, :garden) == "★★★"
+  expect tab.is_visible("She got the apple and stepped off in 2 words.")
+  tab.click("Next playground")
+  expect title(tab) == "School Yard"
+}
 
 test "she performs a word at one letter a beat, and each is marked as she finishes it" {
   tab = open_game()

@@ -1,4 +1,5 @@
 import test_tabs
+import test_tabs
 import ./helpers { open_game }
 
 with test_tabs
