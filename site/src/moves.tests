@@ -1,8 +1,4 @@
 import test_tabs
-import test_tabs
-import test_tabs
-import test_tabs
-import test_tabs
 import ./helpers {
   choose, enter, forecast_shown, listed, notice, on_arrows, open_game, option, queued_words,
   search_in, wait_beats,

@@ -3,8 +3,8 @@
 import json
 import storage
 import widgets/toasts
-import ./playgrounds { Place }
 import ./best_rides { BestRides }
+import ./playgrounds { Place }
 
 const scores_key = "pumping-the-swing"
 

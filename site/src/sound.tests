@@ -1,5 +1,4 @@
 import test_tabs
-import test_tabs
 import ./helpers { open_game }
 
 with test_tabs
